@@ -1,0 +1,98 @@
+// What a service has promised: the rules for each role, at each stage of a process's life.
+import json { Json }
+import time
+import ./capabilities { Capability }
+
+// Matches exactly this text, or if it ends in *, any text that starts with the rest.
+pub type Pattern = Text where is_pattern(it), "can't be empty, and can only have a * at its end"
+
+// Linux cuts a process's name to 15 bytes, so a longer pattern would never match.
+pub type NamePattern = Pattern where it.trim_suffix("*").size <= 15, "can't be over 15 bytes"
+
+pub type Span = time.Milliseconds where it >= 0s, "can't be negative"
+pub type Percent = Int where 0 <= it <= 100
+pub type Stage = startup | running
+
+// Every default is the strict choice, so a rule that's left out allows nothing.
+pub data Rules {
+  allow_new_privs: Bool = false,
+  min_seccomp_filters: u32 = 1,
+  allow_root_user: Bool = false,
+  allow_root_group: Bool = false,
+  capabilities: List<Capability> = [],
+  bounding_set: List<Capability> = [],
+  allow_writable_code: Bool = false,
+  open_files: List<Pattern> = [],
+}
+
+pub const unrestricted = Rules {
+  allow_new_privs: true,
+  min_seccomp_filters: 0,
+  allow_root_user: true,
+  allow_root_group: true,
+  capabilities: [:everything],
+  bounding_set: [:everything],
+  allow_writable_code: true,
+  open_files: ["*"],
+}
+
+pub data Role {
+  name: NamePattern? = none,
+  program: Pattern? = none,
+  startup: Rules = unrestricted,
+  running: Rules,
+} where name is not none or program is not none, "needs a name or a program to match"
+
+pub data Policy {
+  grace: Span,
+  max_gap: Span = 100ms,
+  min_coverage_percent: Percent = 90,
+  roles: Map<Text, Role>,
+} where not roles.is_empty(), "needs at least one role"
+
+pub Policy is Json {
+  grace as "grace_ms"
+  max_gap as "max_gap_ms"
+}
+
+// Rejects unknown fields, so that a misspelled rule isn't ignored.
+pub fn parse(text: [u8]) -> Policy { json.decode_strict<Policy>(text) }
+
+fn is_pattern(text: Str) -> Bool { not text.is_empty() and not text.trim_suffix("*").has('*') }
+
+pub fn matches(pattern: Str, text: Str) -> Bool {
+  if pattern.strip_suffix("*") is some(prefix) { text.starts_with(prefix) } else { text == pattern }
+}
+
+// `program` is none if it couldn't be read, and then no pattern matches it.
+pub fn Role.fits(self, name: Str, program: Text?) -> Bool {
+  if @name is some(pattern) and not matches(pattern, name) { return false }
+  wanted = @program else return true
+  program is some(path) and matches(wanted, path)
+}
+
+pub fn Role.rules(self, stage: Stage) -> read Rules {
+  match stage {
+    :startup => @startup
+    :running => @running
+  }
+}
+
+pub fn Policy.knows(self, name: Str, program: Text?) -> Bool {
+  @roles.any((_, role) => role.fits(name, program))
+}
+
+// Returns the roles whose rules a process has to meet: those that it fits, or else all of them.
+pub fn Policy.roles_for(self, name: Str, program: Text?) -> Set<Text> {
+  is_unknown = not @knows(name, program)
+  var titles = Set<Text>()
+  for title, role in @roles {
+    if is_unknown or role.fits(name, program) { titles.add(title) }
+  }
+
+  titles
+}
+
+pub fn Policy.stage_at(self, age: Duration) -> Stage {
+  if age < @grace { :startup } else { :running }
+}
