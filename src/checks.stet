@@ -1,0 +1,87 @@
+// Compares one thread with one set of rules.
+import ./capabilities { mask_of }
+import ./policy { Rules, matches }
+import ./sample { Sample, Thread }
+import ./status { CapabilitySet, Mask, Status }
+
+pub type Problem =
+  | new_privs
+  | too_few_filters
+  | root_user
+  | root_group
+  | extra_capabilities(CapabilitySet, Mask)
+  | writable_code(Text)
+  | open_file(Text)
+  | missing_field(Text)
+  | unreadable(Source)
+
+pub type Source = threads | program | mappings | open_files | children
+
+// The other problems are gaps in what's known. They rule out a pass, but don't show a fault.
+pub fn Problem.is_violation(self) -> Bool { self is not :missing_field(_) | :unreadable(_) }
+
+pub fn problems(rules: Rules, sample: Sample, thread: Thread) -> List<Problem> {
+  new_privs_problems(rules, thread.status)
+    + seccomp_problems(rules, thread.status, sample.inherited_filters)
+    + identity_problems(rules, thread.status)
+    + CapabilitySet.all.filter_map(set => capability_problem(rules, thread.status, set))
+    + mapping_problems(rules, sample)
+    + file_problems(rules, thread)
+    + tracking_problems(sample, thread)
+}
+
+fn new_privs_problems(rules: Rules, status: Status) -> List<Problem> {
+  is_set = status.no_new_privs else return [:missing_field("NoNewPrivs")]
+  if is_set or rules.allow_new_privs { [] } else { [:new_privs] }
+}
+
+// A container's filter covers every process in it, and says nothing of what the service did.
+fn seccomp_problems(rules: Rules, status: Status, inherited_filters: u32) -> List<Problem> {
+  mode = status.seccomp else return [:missing_field("Seccomp")]
+  filters = status.filters else return [:missing_field("Seccomp_filters")]
+  is_enough = match mode {
+    :disabled => false
+    :strict => true
+    :filter => Int(filters) - inherited_filters >= rules.min_seccomp_filters
+  }
+
+  if is_enough or rules.min_seccomp_filters == 0 { [] } else { [:too_few_filters] }
+}
+
+fn identity_problems(rules: Rules, status: Status) -> List<Problem> {
+  root_problems("Uid", status.users, rules.allow_root_user, :root_user)
+    + root_problems("Gid", status.groups, rules.allow_root_group, :root_group)
+    + root_problems("Groups", status.extra_groups, rules.allow_root_group, :root_group)
+}
+
+fn root_problems(field: Str, ids: List<u32>?, is_allowed: Bool, problem: Problem) -> List<Problem> {
+  known = ids else return [:missing_field(field)]
+  if is_allowed or not known.has(0) { [] } else { [problem] }
+}
+
+fn capability_problem(rules: Rules, status: Status, set: CapabilitySet) -> Problem? {
+  held = status.capabilities(set) else return :missing_field(set.field)
+  allowed = if set is :bounding { mask_of(rules.bounding_set) } else { mask_of(rules.capabilities) }
+  extra = held & ~allowed
+  if extra == 0 { none } else { :extra_capabilities(set, extra) }
+}
+
+fn mapping_problems(rules: Rules, sample: Sample) -> List<Problem> {
+  mappings = sample.writable_code else return [:unreadable(:mappings)]
+  if rules.allow_writable_code { [] } else { mappings.map(name => Problem.writable_code(name)) }
+}
+
+fn file_problems(rules: Rules, thread: Thread) -> List<Problem> {
+  files = thread.open_files else return [:unreadable(:open_files)]
+  files
+    .filter(file => not rules.open_files.any(pattern => matches(pattern, file)))
+    .map(file => Problem.open_file(file))
+}
+
+// Without these, the process may have been given the wrong role, or have children that go unseen.
+fn tracking_problems(sample: Sample, thread: Thread) -> List<Problem> {
+  var found = List<Problem>()
+  if sample.program is none { found.push(:unreadable(:program)) }
+  if thread.children is none { found.push(:unreadable(:children)) }
+  found
+}

@@ -1,0 +1,36 @@
+// Values that the other modules' tests start from.
+import ./sample { Pid, ProcessId, Sample, Thread }
+import ./status { Status }
+
+// Meets the strictest rules that a policy can have.
+pub const confined = Status {
+  name: "main",
+  no_new_privs: true,
+  seccomp: :filter,
+  filters: 1,
+  users: [9, 9, 9, 9],
+  groups: [9, 9, 9, 9],
+  extra_groups: [],
+  inheritable: 0,
+  permitted: 0,
+  effective: 0,
+  bounding: 0,
+  ambient: 0,
+}
+
+pub fn thread_with(status: Status, id: Pid = 10) -> Thread {
+  Thread { id, status, open_files: [], children: [] }
+}
+
+// Process 10, which was born one second after boot.
+pub fn sample_of(threads: [Thread], age: Duration = 1s, name: Str = "helper") -> Sample {
+  Sample {
+    id: ProcessId { pid: 10, born: 1s },
+    taken: 1s + age,
+    name,
+    program: "/bin/service",
+    writable_code: [],
+    threads,
+    inherited_filters: 0,
+  }
+}

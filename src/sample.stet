@@ -1,0 +1,25 @@
+// What one look at a process found. Times count from the machine's boot, as the kernel's do.
+// An optional field is none if it couldn't be read.
+import ./status { Status }
+
+pub type Pid = Int where it > 0
+
+// A process ID can be reused, so it takes the time of birth as well to name a process.
+pub data ProcessId { pid: Pid, born: Duration }
+
+pub data Thread {
+  id: Pid,
+  status: Status,
+  open_files: List<Text>?,  // A thread can have a table of descriptors to itself.
+  children: List<Pid>?,
+}
+
+pub data Sample {
+  id: ProcessId,
+  taken: Duration,
+  name: Text,
+  program: Text?,
+  writable_code: List<Text>?,  // What's behind each mapping that's writable and executable.
+  threads: List<Thread>,
+  inherited_filters: u32,  // The seccomp filters that the service got from the auditor.
+}
