@@ -1,4 +1,5 @@
 // Values that the other modules' tests start from.
+import ./policy { Policy, Role, Rules }
 import ./sample { Pid, ProcessId, Sample, Thread }
 import ./status { Status }
 
@@ -34,3 +35,17 @@ pub fn sample_of(threads: [Thread], age: Duration = 1s, name: Str = "helper") ->
     inherited_filters: 0,
   }
 }
+
+// A helper may only open logs. A supervisor may only open sockets, and can gain privileges.
+pub fn two_roles() -> Policy {
+  helper = Role { name: "helper*", running: Rules { open_files: ["/log/*"] } }
+  supervisor = Role {
+    name: "supervisor",
+    running: Rules { allow_new_privs: true, open_files: ["socket"] },
+  }
+
+  Policy { grace: 500ms, roles: Map.of_pairs([("helper", helper), ("supervisor", supervisor)]) }
+}
+
+// Is good enough for a supervisor, but not for a helper.
+pub const loose = Status { ..confined, name: "early", no_new_privs: false }

@@ -1,0 +1,111 @@
+// Follows one process from sample to sample, and gives its verdict.
+import ./checks { Problem, problems }
+import ./policy { Policy, Stage }
+import ./sample { Pid, Sample, Thread }
+
+pub type Verdict = passed | failed | inconclusive
+
+pub data Finding { stage: Stage, problem: Problem }
+
+// When a finding was seen, and the names of the threads that had it.
+pub data Evidence { first_seen: Duration, last_seen: Duration, threads: Map<Pid, Text?> }
+
+// A problem in one sample.
+data Sighting { problem: Problem, thread: Pid, thread_name: Text? }
+
+pub type History {
+  pub readonly first_seen: Duration,
+  pub readonly last_seen: Duration,
+  pub readonly samples: Int = 0,
+  pub readonly threads: Set<Pid> = Set(),
+  pub readonly findings: Map<Finding, Evidence> = Map(),
+
+  // The rest are as of the latest sample.
+  pub readonly name: Text = "",
+  pub readonly program: Text? = none,
+  pub readonly stage: Stage = :startup,
+  pub readonly roles: Set<Text> = Set(),
+  pub readonly is_unknown: Bool = false,
+  pub readonly meets_running_rules: Bool = false,
+}
+
+pub fn History.new(first_seen: Duration) -> History {
+  History { first_seen, last_seen: first_seen }
+}
+
+pub fn History.record(edit self, policy: Policy, sample: Sample) {
+  @identify(policy, sample)
+  for sighting in sightings(policy, @roles, @stage, sample) {
+    add_evidence(edit @findings, @stage, sighting, sample.taken)
+  }
+
+  @meets_running_rules = sightings(policy, @roles, :running, sample).is_empty()
+
+  @last_seen = sample.taken
+  @samples += 1
+  for thread in sample.threads { @threads.add(thread.id) }
+}
+
+// A process may change roles while it starts up. After that it can only gain them, so that it
+// can't escape its rules by taking the name of a more trusted role.
+fn History.identify(edit self, policy: Policy, sample: Sample) {
+  roles = policy.roles_for(sample.name, sample.program)
+  is_unknown = not policy.knows(sample.name, sample.program)
+  match @stage {
+    :startup => {
+      @roles = roles
+      @is_unknown = is_unknown
+    }
+    :running => {
+      @roles.add_all(roles)
+      @is_unknown = @is_unknown or is_unknown
+    }
+  }
+
+  @name = sample.name
+  @program = sample.program
+  @stage = policy.stage_at(sample.taken - sample.id.born)
+}
+
+fn sightings(policy: Policy, roles: Set<Text>, stage: Stage, sample: Sample) -> List<Sighting> {
+  if sample.threads.is_empty() {
+    return [Sighting { problem: :unreadable(:threads), thread: sample.id.pid, thread_name: none }]
+  }
+
+  var found = List<Sighting>()
+  for title, role in policy.roles {
+    if not roles.has(title) { continue }
+    for thread in sample.threads {
+      found += problems(role.rules(stage), sample, thread)
+        .map(problem => sighting_in(thread, problem))
+    }
+  }
+
+  found
+}
+
+fn sighting_in(thread: Thread, problem: Problem) -> Sighting {
+  Sighting { problem, thread: thread.id, thread_name: thread.status.name }
+}
+
+fn add_evidence(
+  edit findings: Map<Finding, Evidence>,
+  stage: Stage,
+  sighting: Sighting,
+  at: Duration,
+) {
+  finding = Finding { stage, problem: sighting.problem }
+  edit evidence =
+    findings.get_or_insert(finding, Evidence { first_seen: at, last_seen: at, threads: Map() })
+  evidence.last_seen = at
+  evidence.threads[sighting.thread] = sighting.thread_name
+}
+
+pub fn History.verdict(self) -> Verdict {
+  if @findings.is_empty() and @meets_running_rules { return :passed }
+  if @findings.any((finding, _) => finding.problem.is_violation()) {
+    :failed
+  } else {
+    :inconclusive
+  }
+}

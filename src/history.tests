@@ -1,0 +1,86 @@
+import ./examples { confined, loose, sample_of, thread_with, two_roles }
+import ./policy { Role, Rules }
+import ./status { Status }
+
+fn history_of(samples: [Sample], policy: Policy = two_roles()) -> History {
+  var history = History.new(1s)
+  for sample in samples { history.record(policy, sample) }
+  history
+}
+
+test "one thread that missed the change fails the process, even after it has exited" {
+  both = [thread_with(confined), thread_with(loose, 11)]
+  history = history_of([
+    sample_of(both, 100ms),
+    sample_of(both, 600ms),
+    sample_of(both, 700ms),
+    sample_of([thread_with(confined)], 800ms),
+  ])
+  expect history.verdict() == :failed
+  expect history.findings.keys() == [Finding { stage: :running, problem: :new_privs }]
+  evidence = history.findings.values()[0]
+  expect (evidence.first_seen, evidence.last_seen) == (1600ms, 1700ms)
+  expect evidence.threads.keys() == [11]
+}
+
+test "a process that ends during startup passes only if it had restricted itself" {
+  start = sample_of([thread_with(loose)], 0s)
+  expect history_of([start]).verdict() == :inconclusive
+  expect history_of([start, sample_of([thread_with(confined)], 100ms)]).verdict() == :passed
+}
+
+test "the startup rules apply during the grace period" {
+  role = Role { name: "helper", startup: Rules {}, running: Rules {} }
+  strict = Policy { grace: 500ms, roles: Map.of_pairs([("helper", role)]) }
+  history = history_of([sample_of([thread_with(loose)], 0s)], strict)
+  expect history.findings.keys() == [Finding { stage: :startup, problem: :new_privs }]
+}
+
+test "a new name doesn't restart the grace period" {
+  history = history_of([
+    sample_of([thread_with(loose)], 499ms),
+    sample_of([thread_with(loose)], 500ms, each("helper-2", "stranger")),
+  ])
+  expect history.verdict() == :failed
+}
+
+test "a process can take a more trusted role during startup, but not after it" {
+  renamed = sample_of([thread_with(loose)], 900ms, "supervisor")
+  expect history_of([sample_of([thread_with(confined)], 499ms), renamed]).verdict() == :passed
+  expect history_of([sample_of([thread_with(confined)], 500ms), renamed]).verdict() == :failed
+}
+
+test "a process of unknown role may only do what every role may" {
+  thread = Thread { ..thread_with(confined), open_files: [each("/log/a", "socket")] }
+  expect history_of([sample_of([thread], 1s, "stranger")]).verdict() == :failed
+  expect history_of([sample_of([thread_with(confined)], 1s, "stranger")]).verdict() == :passed
+}
+
+test "a lack of evidence isn't a pass" {
+  incomplete = sample_of([thread_with(Status { ..confined, seccomp: none })])
+  expect history_of([incomplete, sample_of([thread_with(confined)])]).verdict() == :inconclusive
+  expect history_of([sample_of([])]).verdict() == :inconclusive
+  expect history_of([]).verdict() == :inconclusive
+}
+
+type Name = helper | supervisor | stranger
+data Look { after_ms: u8, name: Name, first: Bool?, others: List<Bool?> }
+
+test "matches a model, whatever the names and the threads' flags" (looks: List<Look>) {
+  var history = History.new(1s), age_ms = 0
+  var must_set_flag = false, is_broken = false, has_gap = false, ends_hardened = false
+  for look in looks {
+    age_ms += look.after_ms
+    flags = [look.first] + look.others
+    threads = flags.map(flag => thread_with(Status { ..confined, no_new_privs: flag }))
+    history.record(two_roles(), sample_of(threads, age_ms * 1ms, look.name.name))
+
+    if age_ms >= 500 and look.name != :supervisor { must_set_flag = true }
+    if must_set_flag and flags.has(false) { is_broken = true }
+    if flags.has(none) { has_gap = true }
+    ends_hardened = look.name == :supervisor or not flags.has(false)
+  }
+
+  expect (history.verdict() == :failed) == is_broken
+  expect (history.verdict() == :passed) == (ends_hardened and not is_broken and not has_gap)
+}
