@@ -1,0 +1,56 @@
+// Reads the formats of /proc, other than a thread's status. Each parser returns none for text that
+// isn't in its format.
+import ./sample { Pid }
+
+pub data Stat { name: Text, born: Duration, is_exiting: Bool }
+
+const tick = 10ms         // The kernel's USER_HZ is 100.
+const exiting_flag = 0x4  // PF_EXITING, which a zombie has too.
+
+// Positions among the fields that follow the name.
+const flags_field = 6
+const start_time_field = 19
+
+pub fn parse_stat(text: [u8]) -> Stat? {
+  // A process chooses its name, which may hold parentheses and spaces.
+  (head, some(tail)) = text.cut_last(')') else return none
+  name = try head.cut('(').1
+  fields = tail.words().list()
+  flags = try (try fields.get(flags_field)).to_u64()
+  ticks = try (try fields.get(start_time_field)).parse_digits(10)
+  Stat { name: name.utf8_lossy(), born: tick * ticks, is_exiting: (flags & exiting_flag) != 0 }
+}
+
+pub fn parse_pid(digits: [u8]) -> Pid? { Pid.of(try digits.parse_digits(10)) }
+
+pub fn parse_pids(text: [u8]) -> List<Pid>? {
+  var pids = List<Pid>()
+  for word in text.words() { pids.push(try parse_pid(word)) }
+  pids
+}
+
+// Names what's behind each mapping that's both writable and executable.
+pub fn parse_writable_code(maps: [u8]) -> List<Text>? {
+  // A running process always has mappings, so an empty file isn't evidence of anything.
+  lines = try maps.strip_suffix("\n")
+  var names = List<Text>()
+  for line in lines.split('\n') {
+    [_, write, execute, _] = (try line.words().get(1)) else return none
+    if write == 'w' and execute == 'x' { names.push(mapping_name(line)) }
+  }
+
+  names
+}
+
+// The name follows the addresses, permissions, offset, device and inode.
+fn mapping_name(line: [u8]) -> Text {
+  var rest = line
+  for _ in 0..5 { rest = rest[rest.find_or_end(' ')..].trim_start() }
+  if rest.is_empty() { "[anonymous]" } else { rest.utf8_lossy() }
+}
+
+// Drops a socket's or a pipe's inode number, which no policy could know in advance.
+pub fn open_file_name(target: [u8]) -> Text {
+  if target.starts_with("socket:[") { return "socket" }
+  if target.starts_with("pipe:[") { "pipe" } else { target.utf8_lossy() }
+}
