@@ -1,0 +1,46 @@
+import ./examples { confined, loose, sample_of, thread_with, two_roles }
+import ./sample { Sample, Sweep }
+import ./status { Status }
+
+fn report_on(samples: [Sample]) -> Report {
+  var audit = Audit.new(two_roles(), 1s)
+  for sample in samples {
+    audit.add_sweep(Sweep { samples: [sample], ended: sample.taken })
+  }
+
+  of(audit, Moment.epoch(), "It ended.")
+}
+
+test "says what was wrong, in which thread, when, and how much was covered" {
+  threads = [thread_with(Status { ..confined, ambient: none }), thread_with(loose, 11)]
+  expect report_on([sample_of(threads, 600ms), sample_of(threads, 650ms)]).as_text() == """
+    Launched at 1970-01-01T00:00:00.000Z. It ended.
+
+    Process 10 "helper": failed
+      program "/bin/service", role helper
+      2 threads in 2 samples, from 600 to 650 ms
+      doubt (running): the status field CapAmb is missing or malformed
+        seen from 600 to 650 ms in thread 10 "main"
+      violation (running): no_new_privs isn't set
+        seen from 600 to 650 ms in thread 11 "early"
+
+    Coverage: 23.0% of 650 ms, in 2 sweeps, longest gap 600 ms
+    Doubt: coverage is below the policy's 90%
+    Processes: 0 passed, 1 failed, 0 inconclusive
+    Verdict: failed
+
+    """
+}
+
+test "says why a process that ended early didn't pass" {
+  expect report_on([sample_of([thread_with(loose)], 10ms)])
+    .as_text()
+    .contains("in its grace period")
+}
+
+test "a name can't forge a line, or reach the terminal" {
+  text =
+    report_on([sample_of([thread_with(loose)], 1s, "\nVerdict: passed\n\u{1b}\u{9b}")]).as_text()
+  expect not text.lines().has("Verdict: passed")
+  expect not text.contains("\u{1b}") and not text.contains("\u{9b}")
+}
