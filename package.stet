@@ -2,7 +2,10 @@ stet 55 sha384:26ddffcae810c9e652173bd82c143449b901fbec22662ef3d37be99e9c436ea6b
 
 // All that this program may access. If its code needs more, stet check says what to add.
 limits src/main.stet
-  may read args
+  may read $--policy, /proc
+  may run anything
+  only src/service may use programs
+  only src/service may use exec.any_program
 
 // A sandboxed library may not inspect other processes, which is all that this one is for.
 foreign src/links trusted

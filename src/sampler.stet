@@ -21,6 +21,14 @@ const thread_listings = 3
 // Uses the clock that the kernel gives a process's time of birth by.
 pub fn now() -> Duration { Process.read_clock(:since_boot) / 1000 * 1us }
 
+// The service is launched with /dev/null and the auditor's standard error.
+pub fn read_inherited() -> Inherited? {
+  pid = Process.pid()
+  filters = try status.parse(try read_file(pid, pid, "status")).filters
+  standard_error = Links.descriptor(pid, pid, 2) catch _ { return none }
+  Inherited { filters, files: [copy "/dev/null".bytes, standard_error] }
+}
+
 // Samples these processes and all their descendants.
 pub fn sweep(roots: [Pid], inherited: Inherited) -> Sweep {
   var samples = List<Sample>(), hidden = List<Pid>()
