@@ -17,6 +17,7 @@ data Options {
   policy: cli.File,         // the rules for each role and stage, in JSON
   interval: Period = 20ms,  // how often to sample
   duration: Period?,        // end the audit and stop the service after this long
+  json: Bool,               // print the report as JSON
   program: cli.Setting,
   arguments: cli.Rest,
 }
@@ -48,7 +49,7 @@ fn main() -> u8 {
     return io.report(error_exit_code, "hardened: {e}")
   }
 
-  io.write_stdout(outcome.as_text()) catch e {
+  io.write_stdout(if options.json { outcome.as_json() } else { outcome.as_text() }) catch e {
     return io.report(error_exit_code, "hardened: the report was lost: {e}")
   }
 

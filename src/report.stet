@@ -1,5 +1,5 @@
 // Puts an audit into words. Times count from the launch.
-import json
+import json { Json }
 import printf
 import ./audit { Audit }
 import ./capabilities
@@ -44,6 +44,8 @@ pub data FindingReport {
 }
 
 pub data ThreadReport { id: Int, name: Text? }
+
+pub Report is Json
 
 pub fn of(audit: Audit, launched: Moment, ending: Str) -> Report {
   Report {
@@ -118,6 +120,8 @@ fn describe(problem: Problem) -> Text {
     :unreadable(source) => "its {source.name.replace("_", " ")} couldn't be read"
   }
 }
+
+pub fn Report.as_json(self) -> Text { json.pretty(json.encode(self)) + "\n" }
 
 pub fn Report.as_text(self) -> Text {
   var lines: List<Text> = ["Launched at {@launched}. {@ending}", ""]

@@ -44,3 +44,11 @@ test "a name can't forge a line, or reach the terminal" {
   expect not text.lines().has("Verdict: passed")
   expect not text.contains("\u{1b}") and not text.contains("\u{9b}")
 }
+
+test "the JSON report has the same facts" {
+  written = report_on([sample_of([thread_with(loose, 11)], 600ms)])
+  expect json.decode_strict<Report>(written.as_json()) == written
+  document = json.parse(written.as_json())
+  expect document.at("verdict").text() == "failed"
+  expect document.at("processes").item(0).at("findings").item(0).at("first_seen_ms").int() == 600
+}
