@@ -1,0 +1,108 @@
+#!/usr/bin/env python3
+"""Audits real processes that keep their promises, break them, or try to hide."""
+import signal
+import unittest
+from pathlib import Path
+
+from auditing import audit, build_subject, finish, start
+
+NO_FILTER = "has too few seccomp filters"
+CONFINED_AUDITOR = ["./subject", "harden", "exec"]
+
+
+def problems(report):
+    """Maps each problem to the names of the threads that had it."""
+    return {
+        finding["problem"]: [thread["name"] for thread in finding["threads"]]
+        for process in report["processes"]
+        for finding in process["findings"]
+    }
+
+
+class Audits(unittest.TestCase):
+    def test_restrictions_reach_later_threads_and_children(self):
+        report = audit("passed", "harden socket fork [ sleep 900 ] thread [ sleep 900 ] sleep 900")
+        self.assertEqual([process["threads"] for process in report["processes"]], [2, 1])
+
+    def test_early_thread(self):
+        report = audit("failed", "thread [ name early sleep 900 ] harden sleep 1100")
+        self.assertEqual(problems(report)[NO_FILTER], ["early"])
+
+    def test_child_of_a_thread(self):
+        steps = "thread [ fork [ name subject-child sleep 900 ] harden wait ] harden sleep 1000"
+        self.assertEqual(problems(audit("failed", steps))[NO_FILTER], ["subject-child"])
+
+    def test_daemon_that_outlives_the_first_process(self):
+        report = audit("failed", "fork [ setsid fork [ name subject-daemon sleep 900 ] ]")
+        self.assertEqual(problems(report)[NO_FILTER], ["subject-daemon"])
+
+    def test_thread_that_outlives_the_main_one(self):
+        audit("passed", "thread [ harden sleep 900 ] exit-thread")
+        report = audit("failed", "fork [ thread [ name last sleep 900 ] exit-thread ] harden")
+        self.assertEqual(problems(report)[NO_FILTER], ["last"])
+
+    def test_restrictions_that_lapse_later(self):
+        report = audit("failed", "harden sleep 700 map-rwx open /etc/passwd sleep 400")
+        self.assertEqual(
+            sorted(problems(report)),
+            ['has "/etc/passwd" open', 'has a writable and executable mapping of "[anonymous]"'],
+        )
+        for finding in report["processes"][0]["findings"]:
+            self.assertGreater(finding["first_seen_ms"], 600)
+
+    def test_file_that_only_one_thread_has(self):
+        steps = "harden thread [ name sly own-files open /etc/passwd sleep 2000 ] sleep 900"
+        self.assertEqual(problems(audit("failed", steps)), {'has "/etc/passwd" open': ["sly"]})
+
+    def test_renaming_buys_no_time(self):
+        renames = " ".join(f"name subject-{count} sleep 100" for count in range(9))
+        audit("failed", f"{renames} harden sleep 100")
+
+    def test_renaming_buys_no_rights(self):
+        audit("passed", "harden name trusted map-rwx sleep 900")
+        audit("failed", "harden sleep 900 name trusted map-rwx sleep 400")
+
+    def test_unknown_role_with_a_hostile_name(self):
+        report = audit("failed", "harden name \udcff)\nSeccomp:\t0 socket sleep 900")
+        self.assertTrue(report["processes"][0]["is_unknown_role"])
+        self.assertEqual(list(problems(report)), ['has "socket" open'])
+
+    def test_inherited_filter_earns_no_credit(self):
+        report = audit("failed", "sleep 900", wrapper=CONFINED_AUDITOR)
+        self.assertEqual(list(problems(report)), [NO_FILTER])
+        audit("passed", "harden sleep 900", wrapper=CONFINED_AUDITOR)
+
+    def test_process_that_the_auditor_may_not_read(self):
+        report = audit("inconclusive", "harden undumpable sleep 900", wrapper=CONFINED_AUDITOR)
+        self.assertIn("its open files couldn't be read", problems(report))
+        self.assertIn("its mappings couldn't be read", problems(report))
+
+    def test_run_that_ends_before_the_restrictions(self):
+        audit("inconclusive", "sleep 300", grace_ms=60_000)
+
+    def test_sparse_sampling(self):
+        options = ["--interval", "500ms"]
+        report = audit("inconclusive", "harden sleep 900", options=options, min_coverage_percent=90)
+        self.assertLess(report["coverage"]["percent"], 21)
+
+    def test_time_limit_stops_the_whole_service(self):
+        steps = "harden fork [ setsid ignore-term sleep 30000 ] sleep 30000"
+        report = audit("passed", steps, options=["--duration", "900ms"])
+        self.assertEqual(len(report["processes"]), 2)
+        self.assert_stopped(report)
+
+    def test_interrupt_still_reports(self):
+        auditor = start("harden say-ready sleep 30000")
+        self.assertEqual(auditor.stderr.readline(), b"ready\n")
+        auditor.send_signal(signal.SIGINT)
+        report = finish(auditor, "passed")
+        self.assertEqual(report["ending"], "The audit was interrupted.")
+        self.assert_stopped(report)
+
+    def assert_stopped(self, report):
+        for process in report["processes"]:
+            self.assertFalse(Path(f"/proc/{process['pid']}").exists())
+
+
+build_subject()
+unittest.main()

@@ -1,0 +1,76 @@
+// A service for the scripts to audit. Its arguments are steps, which it takes in order.
+// `thread [ ... ]` and `fork [ ... ]` take the steps in brackets in a new thread or process.
+#define _GNU_SOURCE
+#include <err.h>
+#include <fcntl.h>
+#include <linux/capability.h>
+#include <linux/filter.h>
+#include <linux/seccomp.h>
+#include <pthread.h>
+#include <sched.h>
+#include <signal.h>
+#include <stdlib.h>
+#include <string.h>
+#include <sys/mman.h>
+#include <sys/prctl.h>
+#include <sys/socket.h>
+#include <sys/syscall.h>
+#include <sys/wait.h>
+#include <unistd.h>
+
+#define CHECK(call) ((long)(call) == -1 ? err(90, #call) : (void)0)
+
+// Restricts only the calling thread, and what it starts later.
+static void harden(void) {
+  struct sock_filter allow = BPF_STMT(BPF_RET | BPF_K, SECCOMP_RET_ALLOW);
+  struct sock_fprog filter = {1, &allow};
+  struct __user_cap_header_struct header = {_LINUX_CAPABILITY_VERSION_3, 0};
+  struct __user_cap_data_struct no_capabilities[2] = {0};
+  CHECK(syscall(SYS_capset, &header, no_capabilities));
+  CHECK(prctl(PR_SET_NO_NEW_PRIVS, 1, 0, 0, 0));
+  CHECK(syscall(SYS_seccomp, SECCOMP_SET_MODE_FILTER, 0, &filter));
+}
+
+static char **closing_bracket(char **step) {
+  for (int depth = 0;; step++) {
+    depth += (**step == '[') - (**step == ']');
+    if (depth == 0) return step;
+  }
+}
+
+static void *run(void *steps) {
+  for (char **step = steps; *step && **step != ']'; step++) {
+    if (!strcmp(*step, "harden")) harden();
+    else if (!strcmp(*step, "sleep")) usleep(atoi(*++step) * 1000);
+    else if (!strcmp(*step, "name")) CHECK(prctl(PR_SET_NAME, *++step));
+    else if (!strcmp(*step, "open")) CHECK(open(*++step, O_RDONLY));
+    else if (!strcmp(*step, "socket")) CHECK(socket(AF_UNIX, SOCK_STREAM, 0));
+    else if (!strcmp(*step, "own-files")) CHECK(unshare(CLONE_FILES));
+    else if (!strcmp(*step, "undumpable")) CHECK(prctl(PR_SET_DUMPABLE, 0));
+    else if (!strcmp(*step, "ignore-term")) signal(SIGTERM, SIG_IGN);
+    else if (!strcmp(*step, "setsid")) CHECK(setsid());
+    else if (!strcmp(*step, "wait")) CHECK(wait(NULL));
+    else if (!strcmp(*step, "say-ready")) CHECK(write(1, "ready\n", 6));
+    else if (!strcmp(*step, "exit-thread")) syscall(SYS_exit, 0);
+    else if (!strcmp(*step, "exec")) CHECK(execv(step[1], step + 1));
+    else if (!strcmp(*step, "map-rwx")) {
+      CHECK(mmap(NULL, 4096, PROT_WRITE | PROT_EXEC, MAP_PRIVATE | MAP_ANONYMOUS, -1, 0));
+    } else if (!strcmp(*step, "thread")) {
+      pthread_t thread;
+      if (pthread_create(&thread, NULL, run, step + 2)) errx(90, "can't start a thread");
+      pthread_detach(thread);
+      step = closing_bracket(step + 1);
+    } else if (!strcmp(*step, "fork")) {
+      pid_t child = fork();
+      CHECK(child);
+      if (child == 0) {
+        run(step + 2);
+        _exit(0);
+      }
+      step = closing_bracket(step + 1);
+    } else errx(90, "unknown step %s", *step);
+  }
+  return NULL;
+}
+
+int main(int argc, char **argv) { run(argv + 1); }
