@@ -83,7 +83,9 @@ class Audits(unittest.TestCase):
     def test_sparse_sampling(self):
         options = ["--interval", "500ms"]
         report = audit("inconclusive", "harden sleep 900", options=options, min_coverage_percent=90)
-        self.assertLess(report["coverage"]["percent"], 21)
+        coverage = report["coverage"]
+        covered_ms = coverage["percent"] / 100 * coverage["run_ms"]
+        self.assertLessEqual(covered_ms, coverage["sweeps"] * 100)
 
     def test_time_limit_stops_the_whole_service(self):
         steps = "harden fork [ setsid ignore-term sleep 30000 ] sleep 30000"
