@@ -2,7 +2,8 @@
 // isn't in its format.
 import ./sample { Pid }
 
-pub data Stat { name: Text, born: Duration, is_exiting: Bool }
+// A thread has left its program if it's exiting, or is partway through an exec.
+pub data Stat { name: Text, born: Duration, has_left: Bool }
 
 const tick = 10ms         // The kernel's USER_HZ is 100.
 const exiting_flag = 0x4  // PF_EXITING, which a zombie has too.
@@ -10,6 +11,8 @@ const exiting_flag = 0x4  // PF_EXITING, which a zombie has too.
 // Positions among the fields that follow the name.
 const flags_field = 6
 const start_time_field = 19
+const code_start_field = 23
+const code_end_field = 24
 
 pub fn parse_stat(text: [u8]) -> Stat? {
   // A process chooses its name, which may hold parentheses and spaces.
@@ -18,7 +21,12 @@ pub fn parse_stat(text: [u8]) -> Stat? {
   fields = tail.words().list()
   flags = try (try fields.get(flags_field)).to_u64()
   ticks = try (try fields.get(start_time_field)).parse_digits(10)
-  Stat { name: name.utf8_lossy(), born: tick * ticks, is_exiting: (flags & exiting_flag) != 0 }
+  code_start = try (try fields.get(code_start_field)).to_u64()
+  code_end = try (try fields.get(code_end_field)).to_u64()
+
+  // An exec sets the code's addresses last. A reader that may not see them gets 1 for both.
+  has_left = (flags & exiting_flag) != 0 or (code_start == 0 and code_end == 0)
+  Stat { name: name.utf8_lossy(), born: tick * ticks, has_left }
 }
 
 pub fn parse_pid(digits: [u8]) -> Pid? { Pid.of(try digits.parse_digits(10)) }

@@ -1,13 +1,15 @@
-fn stat_line(name: Str, flags: Int) -> Text {
-  "7 ({name}) S 1 7 7 0 -1 {flags} 90 0 0 0 0 0 0 0 20 0 1 0 1234 3133440 400\n"
+fn stat_line(name: Str, flags: Int, code: Str = "4096 8192") -> Text {
+  "7 ({name}) S 1 7 7 0 -1 {flags} 90 0 0 0 0 0 0 0 20 0 1 0 1234 3133440 400 99 {code} 0\n"
 }
 
 test "a name can't change the other fields of stat" {
   name = each("cat", "", "a) Z 1 (b", ") 4 4 4 4 4 4 4", "a\nb")
-  expect parse_stat(stat_line(name, 4194560)) == Stat { name, born: 12340ms, is_exiting: false }
-  expect parse_stat(stat_line(name, 4194564))?.is_exiting == true
+  expect parse_stat(stat_line(name, 4194560)) == Stat { name, born: 12340ms, has_left: false }
+  expect parse_stat(stat_line(name, 4194564))?.has_left == true
 }
 
+expect parse_stat(stat_line("in-exec", 0, "0 0"))?.has_left == true
+expect parse_stat(stat_line("undumpable", 0, "1 1"))?.has_left == false
 expect parse_stat(each("", "7 (cat", "7 (cat) S 1 7")) is none
 expect parse_pids("12 7 ") == [12, 7]
 expect parse_pids(each("0", "1 x")) is none

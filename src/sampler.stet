@@ -1,5 +1,6 @@
 // Samples processes through /proc. They keep running meanwhile, so any read may fail just because
-// a thread has exited. That has to be told apart from a live thread that can't be read.
+// a thread has left its program, by an exit or an exec. That has to be told apart from a live
+// thread that can't be read.
 import io
 import unix { Process }
 import ./links { LinkError, Links }
@@ -13,10 +14,10 @@ pub data Inherited { filters: u32, files: List<List<u8>> }
 // What all the threads of a process share.
 data Memory { program: Text?, writable_code: List<Text>? }
 
-type Outcome = sampled(Sample) | hidden | exited
+type Outcome = sampled(Sample) | hidden | left
 
-// How often to list a process's threads, if they all keep exiting before they can be read.
-const thread_listings = 3
+// How often to try reading a process that keeps changing, before it counts as unreadable.
+const attempts = 3
 
 // Uses the clock that the kernel gives a process's time of birth by.
 pub fn now() -> Duration { Process.read_clock(:since_boot) / 1000 * 1us }
@@ -45,7 +46,7 @@ pub fn sweep(roots: [Pid], inherited: Inherited) -> Sweep {
         samples.push(sample)
       }
       :hidden => hidden.push(pid)
-      :exited => {}
+      :left => {}
     }
   }
 
@@ -53,27 +54,37 @@ pub fn sweep(roots: [Pid], inherited: Inherited) -> Sweep {
 }
 
 // A sample that overlaps an exec can mix two programs, or find neither, so it's taken again. The
-// second one stands, or a process could avoid the audit by renaming itself all the time.
+// last one stands, or a process could avoid the audit by renaming itself all the time.
 fn sample_steadily(pid: Pid, inherited: Inherited) -> Outcome {
-  program_before = read_program(pid, pid)
-  first = sample_process(pid, inherited)
-  is_steady = match first {
-    :sampled(sample) => sample.program == program_before
-      and read_stat(pid, pid)?.name == sample.name
-      and sample.writable_code is not none
-    :hidden => false
-    :exited => true
+  for _ in 1..attempts {
+    program_before = read_program(pid, pid)
+    outcome = sample_process(pid, inherited)
+    is_steady = match outcome {
+      :sampled(sample) => is_whole(sample)
+        and sample.program == program_before
+        and read_stat(pid, pid)?.name == sample.name
+      :hidden => false
+      :left => true
+    }
+
+    if is_steady { return outcome }
   }
 
-  if is_steady { first } else { sample_process(pid, inherited) }
+  sample_process(pid, inherited)
+}
+
+fn is_whole(sample: Sample) -> Bool {
+  sample.writable_code is not none
+    and not sample.threads.is_empty()
+    and sample.threads.all(thread => was_read(thread))
 }
 
 fn sample_process(pid: Pid, inherited: Inherited) -> Outcome {
   // The time comes first, so that what was read during startup is never judged as if it were later.
   taken = now()
-  stat = read_stat(pid, pid) else return hidden_or_exited(pid)
-  (threads, found) = read_threads(pid, inherited) catch _ { return hidden_or_exited(pid) }
-  memory = found else return :exited
+  stat = read_stat(pid, pid) else return hidden_or_gone(pid)
+  (threads, found) = read_threads(pid, inherited) catch _ { return hidden_or_gone(pid) }
+  memory = found else return :left
   :sampled(Sample {
     id: ProcessId { pid, born: stat.born },
     taken,
@@ -86,15 +97,15 @@ fn sample_process(pid: Pid, inherited: Inherited) -> Outcome {
 }
 
 // With hidepid, /proc says that a process is missing, when it only won't show it.
-fn hidden_or_exited(pid: Pid) -> Outcome {
-  if Process.is_alive(pid) { :hidden } else { :exited }
+fn hidden_or_gone(pid: Pid) -> Outcome {
+  if Process.is_alive(pid) { :hidden } else { :left }
 }
 
-// The memory is none if the whole process has exited. It's read through a thread that's still alive
+// The memory is none if all the threads have left. It's read through a thread that's still alive
 // afterward, since the main thread may exit before the others, and then shows none.
 fn read_threads(pid: Pid, inherited: Inherited) -> (List<Thread>, Memory?) {
   var threads = List<Thread>(), listed = Set<Pid>()
-  for _ in 0..thread_listings {
+  for _ in 0..attempts {
     ids = io.list_names("/proc/{pid}/task")
       .filter_map(name => proc_text.parse_pid(name))
       .filter(id => not listed.has(id))
@@ -103,41 +114,43 @@ fn read_threads(pid: Pid, inherited: Inherited) -> (List<Thread>, Memory?) {
     threads += ids.filter_map(id => read_thread(pid, id, inherited))
     for id in ids {
       memory = Memory { program: read_program(pid, id), writable_code: read_writable_code(pid, id) }
-      if not has_exited(pid, id) { return (threads, memory) }
+      if not has_left(pid, id) { return (threads, memory) }
     }
   }
 
   (threads, Memory { program: none, writable_code: none })
 }
 
-// Returns none if the thread had already exited. If it exits partway, what was read still counts.
+// Returns none if the thread had already left. If it leaves partway, what was read still counts.
 fn read_thread(pid: Pid, id: Pid, inherited: Inherited) -> Thread? {
-  if has_exited(pid, id) { return none }
-  status_text = read_file(pid, id, "status")
-  open_files = read_open_files(pid, id, inherited)
-  children = read_children(pid, id)
-  is_whole = status_text is not none and open_files is not none and children is not none
-  if not is_whole and has_exited(pid, id) {
-    return Thread {
-      id,
-      status: status.parse(try status_text),
-      open_files: open_files else [],
-      children: children else [],
-    }
+  if has_left(pid, id) { return none }
+  thread = Thread {
+    id,
+    status: read_file(pid, id, "status").map(text => status.parse(text)) else Status {},
+    open_files: read_open_files(pid, id, inherited),
+    children: read_children(pid, id),
   }
 
-  Thread {
-    id,
-    status: status_text.map(text => status.parse(text)) else Status {},
-    open_files,
-    children,
-  }
+  if was_read(thread) or not has_left(pid, id) { return thread }
+  if thread.status == Status {} { return none }
+  Thread { ..thread, open_files: thread.open_files else [], children: thread.children else [] }
+}
+
+fn was_read(thread: Thread) -> Bool {
+  thread.status != Status {} and thread.open_files is not none and thread.children is not none
 }
 
 // It's false if there's no telling.
-fn has_exited(pid: Pid, id: Pid) -> Bool {
-  if read_stat(pid, id) is some(stat) { return stat.is_exiting }
-  not (io.exists("/proc/{pid}/task/{id}") catch _ { true })
+fn has_left(pid: Pid, id: Pid) -> Bool {
+  if read_stat(pid, id) is some(stat) { return stat.has_left }
+
+  // A lookup that overlaps the reaping fails with ESRCH, and the next one finds the thread missing.
+  for _ in 0..attempts {
+    exists = io.exists("/proc/{pid}/task/{id}") catch _ { continue }
+    return not exists
+  }
+
+  false
 }
 
 fn read_file(pid: Pid, id: Pid, name: Str) -> List<u8>? {

@@ -24,7 +24,10 @@ fn add_thread(pid: Pid, id: Pid, children: Str = "", is_zombie: Bool = false) {
   folder: Path = "/proc/{pid}/task/{id}"
   io.make_folders("{folder}/fd")
   io.save("{folder}/fd/3", "")
-  io.save("{folder}/stat", "{id} (helper) S 1 7 7 0 -1 {flags} 0 0 0 0 0 0 0 0 20 0 1 0 100 0\n")
+  io.save(
+    "{folder}/stat",
+    "{id} (helper) S 1 7 7 0 -1 {flags} 0 0 0 0 0 0 0 0 20 0 1 0 100 0 0 0 1 1\n",
+  )
   io.save("{folder}/status", "NoNewPrivs:\t1\n")
   io.save("{folder}/maps", if is_zombie { "" } else { "1000-2000 rwxp 0 0:0 0 [heap]\n" })
   io.save("{folder}/children", children)
@@ -74,7 +77,7 @@ test "a descriptor that was closed is left out, but one that's unreadable spoils
 }
 
 test "a live process that /proc won't show is hidden" {
-  for _ in 0..2 { Process.is_alive.answer_next(true) }
+  for _ in 0..attempts { Process.is_alive.answer_next(true) }
   expect sweep_from([10]).hidden == [10]
 }
 

@@ -24,8 +24,9 @@ POLICY = {
 
 
 def build_subject():
+    """Links statically, so that the subject opens no files but those that its steps name."""
     source = Path(__file__).with_name("subject.c")
-    subprocess.run(["cc", "-pthread", source, "-o", "subject"], check=True)
+    subprocess.run(["cc", "-pthread", "-static", source, "-o", "subject"], check=True)
 
 
 def start(steps, options=(), wrapper=(), **policy):
@@ -41,7 +42,7 @@ def finish(auditor, verdict):
     assert errors == b"", errors
     report = json.loads(output)
     notable = [process for process in report["processes"] if process["verdict"] != "passed"]
-    assert report["verdict"] == verdict, {**report, "processes": notable}
+    assert report["verdict"] == verdict, {**report, "processes": notable[:3]}
     assert auditor.returncode == EXIT_CODES[verdict], auditor.returncode
     return report
 

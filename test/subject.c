@@ -43,7 +43,7 @@ static void *run(void *steps) {
     if (!strcmp(*step, "harden")) harden();
     else if (!strcmp(*step, "sleep")) usleep(atoi(*++step) * 1000);
     else if (!strcmp(*step, "name")) CHECK(prctl(PR_SET_NAME, *++step));
-    else if (!strcmp(*step, "open")) CHECK(open(*++step, O_RDONLY));
+    else if (!strcmp(*step, "open")) CHECK(open(*++step, O_RDONLY | O_CLOEXEC));
     else if (!strcmp(*step, "socket")) CHECK(socket(AF_UNIX, SOCK_STREAM, 0));
     else if (!strcmp(*step, "own-files")) CHECK(unshare(CLONE_FILES));
     else if (!strcmp(*step, "undumpable")) CHECK(prctl(PR_SET_DUMPABLE, 0));

@@ -1,0 +1,51 @@
+#!/usr/bin/env python3
+"""Audits large services, and busy ones whose threads and children exit as they're being read."""
+import os
+import shutil
+import unittest
+
+from auditing import HARDENED, audit, build_subject
+
+
+def repeat(count, steps):
+    return " ".join([steps] * count)
+
+
+class Load(unittest.TestCase):
+    def test_one_bad_thread_among_many(self):
+        crowd = f"{repeat(300, 'fork [ sleep 3000 ]')} {repeat(2000, 'thread [ sleep 9000 ]')}"
+        report = audit("failed", f"thread [ name early sleep 9000 ] harden {crowd} sleep 2000")
+        first, *children = report["processes"]
+        self.assertEqual([child["verdict"] for child in children], ["passed"] * 300)
+        self.assertEqual(first["threads"], 2002)
+        for finding in first["findings"]:
+            self.assertEqual([thread["name"] for thread in finding["threads"]], ["early"])
+
+    def test_churn_raises_no_false_alarm(self):
+        churn = [
+            "thread [ sleep 1 ]",
+            "fork [ thread [ sleep 2 ] sleep 1 ]",
+            "fork [ thread [ sleep 1 ] exit-thread ]",
+            "fork [ exec ./subject sleep 1 ]",
+            "fork [ thread [ exec ./subject sleep 1 ] sleep 1000 ]",
+            repeat(4, "wait"),
+        ]
+        steps = f"harden socket {repeat(1000, ' '.join(churn))}"
+
+        # Without capabilities, the auditor is denied an exiting process's files.
+        for wrapper in [], ["./subject", "harden", "exec"]:
+            report = audit("passed", steps, options=["--interval", "100us"], wrapper=wrapper)
+            self.assertGreater(len(report["processes"]), 100)
+
+    def test_exec_is_not_blamed_for_the_files_that_it_closes(self):
+        worker = os.path.abspath(shutil.copy("subject", "worker"))
+        roles = {
+            "parent": {"name": "subject", "running": {**HARDENED, "open_files": ["/etc/passwd"]}},
+            "worker": {"program": worker, "startup": HARDENED, "running": HARDENED},
+        }
+        steps = f"harden open /etc/passwd {repeat(1000, 'fork [ exec ./worker sleep 1 ] wait')}"
+        audit("passed", steps, options=["--interval", "100us"], roles=roles)
+
+
+build_subject()
+unittest.main()
