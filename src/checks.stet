@@ -20,7 +20,70 @@ pub type Source = threads | program | mappings | open_files | children
 // The other problems are gaps in what's known. They rule out a pass, but don't show a fault.
 pub fn Problem.is_violation(self) -> Bool { self is not :missing_field(_) | :unreadable(_) }
 
+// Nothing about the thread is missing. That doesn't depend on the rules.
+pub spec fn is_fully_known(sample: Sample, thread: Thread) -> Bool {
+  known = thread.status
+  known.no_new_privs is not none
+    and known.seccomp is not none
+    and known.filters is not none
+    and known.users is not none
+    and known.groups is not none
+    and known.extra_groups is not none
+    and known.inheritable is not none
+    and known.permitted is not none
+    and known.effective is not none
+    and known.bounding is not none
+    and known.ambient is not none
+    and thread.open_files is not none
+    and thread.children is not none
+    and sample.program is not none
+    and sample.writable_code is not none
+}
+
+// What the rules mean, in terms of what a thread has to show.
+pub spec fn meets(rules: Rules, sample: Sample, thread: Thread) -> Bool {
+  is_fully_known(sample, thread)
+    and (rules.allow_new_privs or thread.status.no_new_privs == true)
+    and is_filtered(rules, thread.status, sample.inherited_filters)
+    and (rules.allow_root_user or is_not_root(thread.status.users))
+    and (rules.allow_root_group
+      or (is_not_root(thread.status.groups) and is_not_root(thread.status.extra_groups)))
+    and has_allowed_capabilities(rules, thread.status)
+    and (rules.allow_writable_code
+      or (sample.writable_code is some(mappings) and mappings.is_empty()))
+    and has_allowed_files(rules, thread)
+}
+
+spec fn is_filtered(rules: Rules, status: Status, inherited: Int) -> Bool {
+  rules.min_seccomp_filters == 0
+    or status.seccomp == :strict
+    or (status.seccomp == :filter
+      and status.filters is some(count)
+      and count >= inherited + rules.min_seccomp_filters)
+}
+
+spec fn is_not_root(ids: List<u32>?) -> Bool { ids is some(known) and not known.has(0) }
+
+spec fn has_allowed_capabilities(rules: Rules, status: Status) -> Bool {
+  is_within(status.inheritable, mask_of(rules.capabilities))
+    and is_within(status.permitted, mask_of(rules.capabilities))
+    and is_within(status.effective, mask_of(rules.capabilities))
+    and is_within(status.ambient, mask_of(rules.capabilities))
+    and is_within(status.bounding, mask_of(rules.bounding_set))
+}
+
+spec fn is_within(held: Mask?, allowed: Mask) -> Bool {
+  held is some(mask) and (mask & ~allowed) == 0
+}
+
+spec fn has_allowed_files(rules: Rules, thread: Thread) -> Bool {
+  thread.open_files is some(files)
+    and every file in files { rules.open_files.any(pattern => matches(pattern, file)) }
+}
+
 pub fn problems(rules: Rules, sample: Sample, thread: Thread) -> List<Problem> {
+  claim result.is_empty() == meets(rules, sample, thread)
+
   new_privs_problems(rules, thread.status)
     + seccomp_problems(rules, thread.status, sample.inherited_filters)
     + identity_problems(rules, thread.status)

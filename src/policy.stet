@@ -84,6 +84,14 @@ pub fn Policy.knows(self, name: Str, program: Text?) -> Bool {
 
 // Returns the roles whose rules a process has to meet: those that it fits, or else all of them.
 pub fn Policy.roles_for(self, name: Str, program: Text?) -> Set<Text> {
+  claim every title, role in @roles {
+    if role.fits(name, program) { result.has(title) }
+  }
+
+  claim if every _, role in @roles { not role.fits(name, program) } {
+    every title, _ in @roles { result.has(title) }
+  }
+
   is_unknown = not @knows(name, program)
   var titles = Set<Text>()
   for title, role in @roles {
