@@ -8,6 +8,8 @@ pub type Coverage {
   pub readonly longest_gap: Duration = 0s,
   pub readonly sweeps: Int = 0,
 }
+  claim @max_gap >= 0s and 0s <= @covered <= @length
+  claim @covered.micros() <= @sweeps * @max_gap.micros()
 
 pub fn Coverage.new(max_gap: Duration) -> Coverage {
   require max_gap >= 0s
@@ -28,6 +30,8 @@ pub fn Coverage.add_sweep(edit self, ended: Duration) {
 
 // Rounds down, so that a run with any gap never shows as fully covered.
 pub fn Coverage.per_mille(self) -> Int {
+  claim 0 <= result <= 1000 and result * @length.micros() <= 1000 * @covered.micros()
+
   if @length == 0s { return 0 }
   Int(i128(@covered.micros()) * 1000 / i128(@length.micros()))
 }

@@ -1,6 +1,6 @@
 // Follows one process from sample to sample, and gives its verdict.
-import ./checks { Problem, problems }
-import ./policy { Policy, Stage }
+import ./checks { Problem, is_fully_known, meets, problems }
+import ./policy { Policy, Rules, Stage }
 import ./sample { Pid, Sample, Thread }
 
 pub type Verdict = passed | failed | inconclusive
@@ -33,7 +33,42 @@ pub fn History.new(first_seen: Duration) -> History {
   History { first_seen, last_seen: first_seen }
 }
 
+spec fn all_threads_meet(rules: Rules, sample: Sample) -> Bool {
+  every thread in sample.threads { meets(rules, sample, thread) }
+}
+
+spec fn meets_roles(policy: Policy, roles: Set<Text>, stage: Stage, sample: Sample) -> Bool {
+  not sample.threads.is_empty() and every title, role in policy.roles {
+    if roles.has(title) { all_threads_meet(role.rules(stage), sample) }
+  }
+}
+
+// The least that a pass says of each sample, whatever came before it.
+pub spec fn obeys(policy: Policy, sample: Sample) -> Bool {
+  is_unknown = every _, role in policy.roles { not role.fits(sample.name, sample.program) }
+  is_starting = sample.taken - sample.id.born < policy.grace
+  every _, role in policy.roles {
+    if is_unknown or role.fits(sample.name, sample.program) {
+      all_threads_meet(if is_starting { role.startup } else { role.running }, sample)
+    }
+  }
+}
+
 pub fn History.record(edit self, policy: Policy, sample: Sample) {
+  // No finding is forgotten, and none is made up.
+  claim @findings.is_empty()
+    == ((old @findings).is_empty() and meets_roles(policy, @roles, @stage, sample))
+  claim if @findings.is_empty() { obeys(policy, sample) }
+  claim if @findings.is_empty() {
+    every thread in sample.threads { is_fully_known(sample, thread) }
+  }
+
+  claim @meets_running_rules == meets_roles(policy, @roles, :running, sample)
+
+  // A new name gains neither time nor rights.
+  claim (@stage == :startup) == (sample.taken - sample.id.born < policy.grace)
+  claim if old @stage == :running { @roles.has_all(old @roles) }
+
   @identify(policy, sample)
   for sighting in sightings(policy, @roles, @stage, sample) {
     add_evidence(edit @findings, @stage, sighting, sample.taken)
@@ -68,6 +103,8 @@ fn History.identify(edit self, policy: Policy, sample: Sample) {
 }
 
 fn sightings(policy: Policy, roles: Set<Text>, stage: Stage, sample: Sample) -> List<Sighting> {
+  claim result.is_empty() == meets_roles(policy, roles, stage, sample)
+
   if sample.threads.is_empty() {
     return [Sighting { problem: :unreadable(:threads), thread: sample.id.pid, thread_name: none }]
   }
@@ -102,6 +139,8 @@ fn add_evidence(
 }
 
 pub fn History.verdict(self) -> Verdict {
+  claim (result == :passed) == (@findings.is_empty() and @meets_running_rules)
+
   if @findings.is_empty() and @meets_running_rules { return :passed }
   if @findings.any((finding, _) => finding.problem.is_violation()) {
     :failed
