@@ -2,7 +2,7 @@
 
 `hardened` launches a service and checks that it reaches its promised restrictions in every thread and child, and keeps them. It samples each thread's IDs, capabilities, no_new_privs flag, seccomp state and open files, and each process's writable executable mappings. It reports violations, when they were seen, and how much of the run was covered.
 
-It needs Linux 5.9 or later with CONFIG_PROC_CHILDREN, and a C compiler to build. Run it as root if the service changes its user or makes itself undumpable.
+It needs Linux 5.9 or later with CONFIG_PROC_CHILDREN, and a C compiler to build. Ship the folder hardened.foreign beside it. Run it as root if the service changes its user or makes itself undumpable.
 
 ## Running it
 
@@ -72,8 +72,8 @@ Sampling can miss a thread, a process or a file that comes and goes between two 
 
 ## What's proved
 
-For any policy and any samples:
-- A process passes only if every thread in every sample met the rules of its role and stage, and its last sample met its running rules. A thread that meets its rules gets no finding.
+For any policy, and any samples in order of time:
+- A process passes only if every thread in every sample met the rules of its role and stage, and its last sample met its running rules. If they met the rules of all the roles that it was given, it does pass.
 - Whether a process is in its grace period depends only on its age, so no new name restarts it. Once it has been sampled after that period, it never loses a role.
 - A process that matches no role is held to every role.
 - A sample that lacks a status field that's checked, or its program, mappings, open files or children, rules out a pass.
