@@ -46,6 +46,16 @@ class Load(unittest.TestCase):
         steps = f"harden open /etc/passwd {repeat(1000, 'fork [ exec ./worker sleep 1 ] wait')}"
         audit("passed", steps, options=["--interval", "100us"], roles=roles)
 
+    def test_child_is_watched_while_its_parent_execs(self):
+        child = "fork [ name subject-child sleep 30000 ]"
+        orphan = "fork [ fork [ name subject-orphan sleep 30000 ] ]"
+        steps = f"harden {child} {orphan} {repeat(1000, 'exec ./subject')} sleep 30000"
+        report = audit("passed", steps, options=["--interval", "1ms", "--duration", "1s"])
+
+        # The orphan is younger, and is found without the parent's help.
+        samples = {process["name"]: process["samples"] for process in report["processes"]}
+        self.assertGreaterEqual(samples["subject-child"], samples["subject-orphan"])
+
 
 build_subject()
 unittest.main()
