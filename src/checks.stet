@@ -23,7 +23,8 @@ pub fn Problem.is_violation(self) -> Bool { self is not :missing_field(_) | :unr
 // Nothing about the thread is missing. That doesn't depend on the rules.
 pub spec fn is_fully_known(sample: Sample, thread: Thread) -> Bool {
   known = thread.status
-  known.no_new_privs is not none
+  known.name is not none
+    and known.no_new_privs is not none
     and known.seccomp is not none
     and known.filters is not none
     and known.users is not none
@@ -141,9 +142,11 @@ fn file_problems(rules: Rules, thread: Thread) -> List<Problem> {
     .map(file => Problem.open_file(file))
 }
 
-// Without these, the process may have been given the wrong role, or have children that go unseen.
+// Without these, a thread can't be named, and its process may have been given the wrong role, or
+// have children that go unseen.
 fn tracking_problems(sample: Sample, thread: Thread) -> List<Problem> {
   var found = List<Problem>()
+  if thread.status.name is none { found.push(:missing_field("Name")) }
   if sample.program is none { found.push(:unreadable(:program)) }
   if thread.children is none { found.push(:unreadable(:children)) }
   found

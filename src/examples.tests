@@ -19,6 +19,22 @@ pub const confined = Status {
   ambient: 0,
 }
 
+// The same, as the kernel writes it.
+pub const confined_lines: List<Text> = [
+  "Name:\tmain",
+  "Uid:\t9\t9\t9\t9",
+  "Gid:\t9\t9\t9\t9",
+  "Groups:\t ",
+  "CapInh:\t0000000000000000",
+  "CapPrm:\t0000000000000000",
+  "CapEff:\t0000000000000000",
+  "CapBnd:\t0000000000000000",
+  "CapAmb:\t0000000000000000",
+  "NoNewPrivs:\t1",
+  "Seccomp:\t2",
+  "Seccomp_filters:\t1",
+]
+
 pub fn thread_with(status: Status, id: Pid = 10) -> Thread {
   Thread { id, status, open_files: [], children: [] }
 }

@@ -31,8 +31,15 @@ test "reads every field" {
   }
 }
 
-test "no supplementary groups is not a missing field" {
+test "reads each state of the flag and of seccomp" {
+  expect parse("NoNewPrivs:\t0\nSeccomp:\t0\n")
+    == Status { no_new_privs: false, seccomp: :disabled }
+  expect parse("NoNewPrivs:\t1\nSeccomp:\t1\n") == Status { no_new_privs: true, seccomp: :strict }
+}
+
+test "no supplementary groups is not a missing field, and nor is an empty name" {
   expect parse("Groups:\t \n") == Status { extra_groups: [] }
+  expect parse("Name:\t\n") == Status { name: "" }
 }
 
 test "a field that's absent, malformed or repeated has no value" {
