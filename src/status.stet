@@ -40,7 +40,27 @@ pub fn Status.capabilities(self, set: CapabilitySet) -> Mask? {
   }
 }
 
+spec fn has_one_line(lines: [[u8]], name: Str) -> Bool {
+  opaque
+  lines.count(line => (name.bytes + ":\t".bytes).is_prefix_of(line)) == 1
+}
+
 pub fn parse(text: [u8]) -> Status {
+  // No field has a value without a line of its own.
+  spec all_lines = text.parts('\n')
+  claim result.name is none or has_one_line(all_lines, "Name")
+  claim result.no_new_privs is none or has_one_line(all_lines, "NoNewPrivs")
+  claim result.seccomp is none or has_one_line(all_lines, "Seccomp")
+  claim result.filters is none or has_one_line(all_lines, "Seccomp_filters")
+  claim result.users is none or has_one_line(all_lines, "Uid")
+  claim result.groups is none or has_one_line(all_lines, "Gid")
+  claim result.extra_groups is none or has_one_line(all_lines, "Groups")
+  claim result.inheritable is none or has_one_line(all_lines, "CapInh")
+  claim result.permitted is none or has_one_line(all_lines, "CapPrm")
+  claim result.effective is none or has_one_line(all_lines, "CapEff")
+  claim result.bounding is none or has_one_line(all_lines, "CapBnd")
+  claim result.ambient is none or has_one_line(all_lines, "CapAmb")
+
   // Only LF ends a line. The kernel escapes it in a thread's name, but leaves a CR as it is.
   lines = text.split('\n').list()
   Status {
@@ -60,6 +80,8 @@ pub fn parse(text: [u8]) -> Status {
 }
 
 fn field(lines: [[u8]], name: Str) -> [u8]? {
+  claim result is none or has_one_line(lines, name)
+
   prefix = "{name}:\t"
   if lines.count(line => line.starts_with(prefix)) != 1 { return none }
   at = try lines.find_where(line => line.starts_with(prefix))
@@ -87,6 +109,8 @@ fn seccomp_mode(lines: [[u8]]) -> Seccomp? {
 }
 
 fn ids(lines: [[u8]], name: Str) -> List<u32>? {
+  claim result is none or has_one_line(lines, name)
+
   var found = List<u32>()
   for word in (try field(lines, name)).words() { found.push(try decimal(word)) }
   found
@@ -98,6 +122,8 @@ fn four_ids(lines: [[u8]], name: Str) -> List<u32>? {
 }
 
 fn mask(lines: [[u8]], set: CapabilitySet) -> Mask? {
+  claim result is none or has_one_line(lines, set.field)
+
   digits = try field(lines, set.field)
 
   // A mask that was cut short would read as fewer capabilities.
