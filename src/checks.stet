@@ -1,5 +1,5 @@
 // Compares one thread with one set of rules.
-import ./capabilities { mask_of }
+import ./capabilities { Capability, allows_all, excess }
 import ./policy { Rules, matches }
 import ./sample { Sample, Thread }
 import ./status { CapabilitySet, Mask, Status }
@@ -66,15 +66,15 @@ spec fn is_filtered(rules: Rules, status: Status, inherited: Int) -> Bool {
 spec fn is_not_root(ids: List<u32>?) -> Bool { ids is some(known) and not known.has(0) }
 
 spec fn has_allowed_capabilities(rules: Rules, status: Status) -> Bool {
-  is_within(status.inheritable, mask_of(rules.capabilities))
-    and is_within(status.permitted, mask_of(rules.capabilities))
-    and is_within(status.effective, mask_of(rules.capabilities))
-    and is_within(status.ambient, mask_of(rules.capabilities))
-    and is_within(status.bounding, mask_of(rules.bounding_set))
+  is_within(status.inheritable, rules.capabilities)
+    and is_within(status.permitted, rules.capabilities)
+    and is_within(status.effective, rules.capabilities)
+    and is_within(status.ambient, rules.capabilities)
+    and is_within(status.bounding, rules.bounding_set)
 }
 
-spec fn is_within(held: Mask?, allowed: Mask) -> Bool {
-  held is some(mask) and (mask & ~allowed) == 0
+spec fn is_within(held: Mask?, allowed: [Capability]) -> Bool {
+  held is some(mask) and allows_all(allowed, mask)
 }
 
 spec fn has_allowed_files(rules: Rules, thread: Thread) -> Bool {
@@ -125,8 +125,8 @@ fn root_problems(field: Str, ids: List<u32>?, is_allowed: Bool, problem: Problem
 
 fn capability_problem(rules: Rules, status: Status, set: CapabilitySet) -> Problem? {
   held = status.capabilities(set) else return :missing_field(set.field)
-  allowed = if set is :bounding { mask_of(rules.bounding_set) } else { mask_of(rules.capabilities) }
-  extra = held & ~allowed
+  allowed = if set is :bounding { rules.bounding_set } else { rules.capabilities }
+  extra = excess(held, allowed)
   if extra == 0 { none } else { :extra_capabilities(set, extra) }
 }
 
