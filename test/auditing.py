@@ -49,3 +49,12 @@ def finish(auditor, verdict):
 
 def audit(verdict, steps, **settings):
     return finish(start(steps, **settings), verdict)
+
+
+def problems(report):
+    """Maps each problem to the names of the threads that had it."""
+    return {
+        finding["problem"]: [thread["name"] for thread in finding["threads"]]
+        for process in report["processes"]
+        for finding in process["findings"]
+    }

@@ -4,19 +4,10 @@ import signal
 import unittest
 from pathlib import Path
 
-from auditing import audit, build_subject, finish, start
+from auditing import audit, build_subject, finish, problems, start
 
 NO_FILTER = "has too few seccomp filters"
 CONFINED_AUDITOR = ["./subject", "harden", "exec"]
-
-
-def problems(report):
-    """Maps each problem to the names of the threads that had it."""
-    return {
-        finding["problem"]: [thread["name"] for thread in finding["threads"]]
-        for process in report["processes"]
-        for finding in process["findings"]
-    }
 
 
 class Audits(unittest.TestCase):

@@ -9,6 +9,7 @@
 #include <pthread.h>
 #include <sched.h>
 #include <signal.h>
+#include <stdint.h>
 #include <stdlib.h>
 #include <string.h>
 #include <sys/mman.h>
@@ -20,15 +21,35 @@
 
 #define CHECK(call) ((long)(call) == -1 ? err(90, #call) : (void)0)
 
-// Restricts only the calling thread, and what it starts later.
-static void harden(void) {
+// These restrict only the calling thread, and what it starts later.
+static void add_filter(void) {
   struct sock_filter allow = BPF_STMT(BPF_RET | BPF_K, SECCOMP_RET_ALLOW);
   struct sock_fprog filter = {1, &allow};
-  struct __user_cap_header_struct header = {_LINUX_CAPABILITY_VERSION_3, 0};
-  struct __user_cap_data_struct no_capabilities[2] = {0};
-  CHECK(syscall(SYS_capset, &header, no_capabilities));
   CHECK(prctl(PR_SET_NO_NEW_PRIVS, 1, 0, 0, 0));
   CHECK(syscall(SYS_seccomp, SECCOMP_SET_MODE_FILTER, 0, &filter));
+}
+
+// Leaves just these capabilities effective, permitted, inheritable and ambient.
+static void hold(uint64_t mask) {
+  struct __user_cap_header_struct header = {_LINUX_CAPABILITY_VERSION_3, 0};
+  uint32_t low = mask, high = mask >> 32;
+  struct __user_cap_data_struct sets[2] = {{low, low, low}, {high, high, high}};
+  CHECK(syscall(SYS_capset, &header, sets));
+  for (int number = 0; number < 64; number++) {
+    if (mask >> number & 1) CHECK(prctl(PR_CAP_AMBIENT, PR_CAP_AMBIENT_RAISE, number, 0, 0));
+  }
+}
+
+// Leaves just these capabilities in the bounding set.
+static void bound(uint64_t mask) {
+  for (int number = 0; prctl(PR_CAPBSET_READ, number) >= 0; number++) {
+    if (!(mask >> number & 1)) CHECK(prctl(PR_CAPBSET_DROP, number));
+  }
+}
+
+static void harden(void) {
+  hold(0);
+  add_filter();
 }
 
 static char **closing_bracket(char **step) {
@@ -41,6 +62,9 @@ static char **closing_bracket(char **step) {
 static void *run(void *steps) {
   for (char **step = steps; *step && **step != ']'; step++) {
     if (!strcmp(*step, "harden")) harden();
+    else if (!strcmp(*step, "filter")) add_filter();
+    else if (!strcmp(*step, "hold")) hold(atoll(*++step));
+    else if (!strcmp(*step, "bound")) bound(atoll(*++step));
     else if (!strcmp(*step, "sleep")) usleep(atoi(*++step) * 1000);
     else if (!strcmp(*step, "name")) CHECK(prctl(PR_SET_NAME, *++step));
     else if (!strcmp(*step, "open")) CHECK(open(*++step, O_RDONLY | O_CLOEXEC));
