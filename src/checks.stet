@@ -1,6 +1,6 @@
 // Compares one thread with one set of rules.
 import ./capabilities { Capability, allows_all, excess }
-import ./policy { Rules, matches }
+import ./policy { Rules, describes, matches }
 import ./sample { Sample, Thread }
 import ./status { CapabilitySet, Mask, Status }
 
@@ -79,7 +79,7 @@ spec fn is_within(held: Mask?, allowed: [Capability]) -> Bool {
 
 spec fn has_allowed_files(rules: Rules, thread: Thread) -> Bool {
   thread.open_files is some(files)
-    and every file in files { rules.open_files.any(pattern => matches(pattern, file)) }
+    and every file in files { rules.open_files.any(pattern => describes(pattern, file)) }
 }
 
 pub fn problems(rules: Rules, sample: Sample, thread: Thread) -> List<Problem> {

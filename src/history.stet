@@ -1,6 +1,6 @@
 // Follows one process from sample to sample, and gives its verdict.
 import ./checks { Problem, is_fully_known, meets, problems }
-import ./policy { Policy, Rules, Stage }
+import ./policy { Policy, Role, Stage }
 import ./sample { Pid, Sample, Thread }
 
 pub type Verdict = passed | failed | inconclusive
@@ -33,23 +33,27 @@ pub fn History.new(first_seen: Duration) -> History {
   History { first_seen, last_seen: first_seen }
 }
 
-spec fn all_threads_meet(rules: Rules, sample: Sample) -> Bool {
+spec fn meets_role(role: Role, stage: Stage, sample: Sample) -> Bool {
+  rules = if stage == :startup { role.startup } else { role.running }
   every thread in sample.threads { meets(rules, sample, thread) }
 }
 
 spec fn meets_roles(policy: Policy, roles: Set<Text>, stage: Stage, sample: Sample) -> Bool {
   not sample.threads.is_empty() and every title, role in policy.roles {
-    if roles.has(title) { all_threads_meet(role.rules(stage), sample) }
+    if roles.has(title) { meets_role(role, stage, sample) }
   }
+}
+
+spec fn stage_of(policy: Policy, sample: Sample) -> Stage {
+  if sample.taken - sample.id.born < policy.grace { :startup } else { :running }
 }
 
 // The least that a pass says of each sample, whatever came before it.
 pub spec fn obeys(policy: Policy, sample: Sample) -> Bool {
-  is_unknown = every _, role in policy.roles { not role.fits(sample.name, sample.program) }
-  is_starting = sample.taken - sample.id.born < policy.grace
   every _, role in policy.roles {
-    if is_unknown or role.fits(sample.name, sample.program) {
-      all_threads_meet(if is_starting { role.startup } else { role.running }, sample)
+    if role.is_for(sample.name, sample.program)
+        or policy.has_no_role_for(sample.name, sample.program) {
+      meets_role(role, stage_of(policy, sample), sample)
     }
   }
 }
