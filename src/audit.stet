@@ -1,6 +1,6 @@
 // All that has been seen of a service, and the verdict on it.
-import ./coverage { Coverage }
-import ./history { History, Verdict, obeys }
+import ./coverage { Coverage, covered_micros }
+import ./history { History, Verdict, earns_pass, obeys, still_follows }
 import ./policy { Policy }
 import ./sample { Pid, ProcessId, Sample, Sweep }
 
@@ -10,43 +10,120 @@ pub type Audit {
   pub readonly coverage: Coverage,
   pub readonly processes: Map<ProcessId, History> = Map(),
   pub readonly hidden: Set<Pid> = Set(),
+  pub readonly sweeps: ProofOnly<List<Sweep>> = proof_only([]),  // All that it has been given.
+}
+  claim are_filed(@processes, @policy, @samples())
+  claim if have_no_findings(@processes) {
+    every sample in @samples() { obeys(@policy, sample) }
+  }
+  claim @hidden.is_empty() == every sweep in @sweeps { sweep.hidden.is_empty() }
+  claim @coverage.max_gap == @policy.max_gap
+  claim @coverage.ends == @sweep_ends()
+
+pub spec fn Audit.sweep_ends(self) -> [Duration] { @sweeps.map(sweep => sweep.ended - @launched) }
+spec fn Audit.samples(self) -> [Sample] { @sweeps.flat_map(sweep => sweep.samples) }
+
+spec fn samples_of(id: ProcessId, samples: [Sample]) -> [Sample] {
+  samples.filter(sample => sample.id == id)
+}
+
+// Each sample is in the history of its own process, and in no other.
+spec fn are_filed(processes: Map<ProcessId, History>, policy: Policy, samples: [Sample]) -> Bool {
+  opaque
+  every id: ProcessId {
+    match processes.get(id) {
+      some(history) =>
+        not samples_of(id, samples).is_empty() and history.follows(policy, samples_of(id, samples))
+      none => samples_of(id, samples).is_empty()
+    }
+  }
 }
 
 pub fn Audit.new(take policy: Policy, launched: Duration) -> Audit {
+  claim identical(result.policy, old policy) and result.launched == launched
+  claim result.sweeps.is_empty()
+
   Audit { coverage: Coverage.new(policy.max_gap), policy, launched }
 }
 
-spec fn Audit.has_no_findings(self) -> Bool {
-  every _, history in @processes { history.findings.is_empty() }
+spec fn have_no_findings(processes: Map<ProcessId, History>) -> Bool {
+  every _, history in processes { history.findings.is_empty() }
 }
 
 pub fn Audit.add_sweep(edit self, sweep: Sweep) {
-  claim if @has_no_findings() {
-    (old self).has_no_findings() and every sample in sweep.samples { obeys(@policy, sample) }
+  claim if have_no_findings(@processes) {
+    have_no_findings(old @processes) and every sample in sweep.samples { obeys(@policy, sample) }
   }
 
   claim @hidden.has_all(old @hidden) and every pid in sweep.hidden { @hidden.has(pid) }
-  claim identical(@policy, old @policy)
+  claim identical(@policy, old @policy) and @launched == old @launched
+  claim identical(@sweeps, old @sweeps + [sweep])
 
-  for sample in sweep.samples { @add_sample(sample) }
+  spec earlier = @samples()
+  for at, sample in sweep.samples {
+    invariant are_filed(@processes, @policy, earlier + sweep.samples[..at])
+
+    add_sample(edit @processes, @policy, sample, proof_only(earlier + sweep.samples[..at]))
+  }
+
   @hidden.extend(sweep.hidden)
   @coverage.add_sweep(sweep.ended - @launched)
+  @sweeps = proof_only(@sweeps + [sweep])
 }
 
-fn Audit.add_sample(edit self, sample: Sample) {
-  claim if @has_no_findings() { (old self).has_no_findings() and obeys(@policy, sample) }
+fn add_sample(
+  edit processes: Map<ProcessId, History>,
+  policy: Policy,
+  sample: Sample,
+  earlier: ProofOnly<List<Sample>>,
+) {
+  proved require are_filed(processes, policy, earlier)
 
-  edit history = @processes.get_or_insert(sample.id, History.new(sample.taken))
-  history.record(@policy, sample)
+  claim are_filed(processes, policy, earlier + [sample])
+  claim if have_no_findings(processes) { have_no_findings(old processes) and obeys(policy, sample) }
+
+  edit history = processes.get_or_insert(sample.id, History.new(sample.taken))
+  spec previous = history
+  history.record(policy, sample)
+  proof still_follows(previous, history, policy, samples_of(sample.id, earlier), sample)
+  prove every id: ProcessId {
+    identical(
+      samples_of(id, earlier + [sample]),
+      if id == sample.id { samples_of(id, earlier) + [sample] } else { samples_of(id, earlier) },
+    )
+  }
 }
 
 pub fn Audit.has_enough_coverage(self) -> Bool {
+  claim result == was_watched(@policy, @sweep_ends())
+
   @coverage.per_mille() >= @policy.min_coverage_percent * 10
 }
 
+spec fn was_watched(policy: Policy, ends: [Duration]) -> Bool {
+  length = (ends.last() else 0s).micros()
+  policy.min_coverage_percent == 0
+    or (length > 0
+      and covered_micros(ends, policy.max_gap, length) * 100
+        >= length * policy.min_coverage_percent)
+}
+
+// What a pass means, in terms of just the policy and the sweeps.
+pub spec fn Audit.deserves_pass(self) -> Bool {
+  not @samples().is_empty()
+    and (every sample in @samples() { earns_pass(@policy, samples_of(sample.id, @samples())) })
+    and (every sweep in @sweeps { sweep.hidden.is_empty() })
+    and was_watched(@policy, @sweep_ends())
+}
+
 pub fn Audit.verdict(self) -> Verdict {
+  claim (result == :passed) == @deserves_pass()
   claim if result == :passed {
-    @has_no_findings()
+    every sample in @samples() { obeys(@policy, sample) }
+  }
+
+  claim if result == :passed {
+    have_no_findings(@processes)
       and not @processes.is_empty()
       and @hidden.is_empty()
       and every _, history in @processes { history.meets_running_rules }
@@ -56,8 +133,31 @@ pub fn Audit.verdict(self) -> Verdict {
     @coverage.covered.micros() * 100 >= @coverage.length.micros() * @policy.min_coverage_percent
   }
 
+  proof histories_decide(@processes, @policy, @samples())
   if @processes.any((_, history) => history.verdict() == :failed) { return :failed }
   all_passed =
     not @processes.is_empty() and @processes.all((_, history) => history.verdict() == :passed)
   if all_passed and @hidden.is_empty() and @has_enough_coverage() { :passed } else { :inconclusive }
+}
+
+proof fn histories_decide(processes: Map<ProcessId, History>, policy: Policy, samples: [Sample]) {
+  require are_filed(processes, policy, samples)
+
+  claim processes.is_empty() == samples.is_empty()
+  claim (every _, history in processes {
+    history.findings.is_empty() and history.meets_running_rules
+  }) == every sample in samples { earns_pass(policy, samples_of(sample.id, samples)) }
+
+  prove every sample in samples {
+    not samples_of(sample.id, samples).is_empty() and processes.has(sample.id)
+  }
+
+  prove every id, _ in processes {
+    any sample in samples { sample.id == id }
+  }
+
+  prove every id, history in processes {
+    (history.findings.is_empty() and history.meets_running_rules)
+      == earns_pass(policy, samples_of(id, samples))
+  }
 }

@@ -31,3 +31,13 @@ test "a reused process ID is a new process, with its own grace period" {
   audit.add_sweep(Sweep { samples: [reborn], ended: 2020ms })
   expect audit.processes.map((_, history) => history.stage) == [:running, :startup]
 }
+
+test "a process isn't judged by another's samples" {
+  var audit = Audit.new(two_roles(), 2s)
+  child = Sample { ..sample_of([thread_with(loose)]), id: ProcessId { pid: 11, born: 1s } }
+  audit.add_sweep(Sweep { samples: [good(), child], ended: 2010ms })
+  audit.add_sweep(Sweep { samples: [child], ended: 2020ms })
+  audit.add_sweep(Sweep { samples: [child, good()], ended: 2030ms })
+  expect audit.processes.map((id, history) => (id.pid, history.samples, history.verdict()))
+    == [(10, 2, :passed), (11, 3, :failed)]
+}
