@@ -36,6 +36,8 @@ table exit_code(verdict: Verdict) -> u8 {
   :inconclusive => 3
 }
 
+claim every verdict: Verdict { (exit_code(verdict) == 0) == (verdict == :passed) }
+
 fn main() -> u8 {
   options = cli.read<Options>("hardened") catch e { return cli.report(e) }
   promised = policy.parse(io.read(options.policy.path())) catch e {
@@ -79,6 +81,13 @@ fn watch(
   options: Options,
   signals: sockets.SignalQueue,
 ) -> Ending {
+  // Every sweep is judged, just as it was taken.
+  claim before Audit.add_sweep(_, judged) {
+    last sampler.sweep returned taken and identical(taken, judged)
+  }
+
+  claim Audit.add_sweep.calls.size == sampler.sweep.calls.size
+
   var is_interrupted = false
   loop {
     var next_sweep = sampler.now() + options.interval

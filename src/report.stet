@@ -48,6 +48,8 @@ pub data ThreadReport { id: Int, name: Text? }
 pub Report is Json
 
 pub fn of(audit: Audit, launched: Moment, ending: Str) -> Report {
+  claim (result.verdict == :passed) == audit.deserves_pass()
+
   Report {
     verdict: audit.verdict(),
     launched,

@@ -52,3 +52,25 @@ test "the JSON report has the same facts" {
   expect document.at("verdict").text() == "failed"
   expect document.at("processes").item(0).at("findings").item(0).at("first_seen_ms").int() == 600
 }
+
+test "says why a service didn't pass, when no process is to blame" {
+  var audit = Audit.new(two_roles(), 1s)
+  audit.add_sweep(Sweep { samples: [], hidden: [11], ended: 1_100_001us })
+  expect of(audit, Moment.epoch(), "It ended.").as_text() == """
+    Launched at 1970-01-01T00:00:00.000Z. It ended.
+
+    Coverage: 99.9% of 100 ms, in 1 sweep, longest gap 100 ms
+    Doubt: process 11 couldn't be inspected
+    Doubt: no process was sampled
+    Processes: 0 passed, 0 failed, 0 inconclusive
+    Verdict: inconclusive
+
+    """
+}
+
+test describe {
+  :root_user                            => "has user ID 0"
+  :root_group                           => "is in group 0"
+  :extra_capabilities(:ambient, 0x3000) => "has ambient capabilities net_admin, net_raw"
+  :unreadable(:program)                 => "its program couldn't be read"
+}
