@@ -10,6 +10,7 @@
 #include <sched.h>
 #include <signal.h>
 #include <stdint.h>
+#include <stdio.h>
 #include <stdlib.h>
 #include <string.h>
 #include <sys/mman.h>
@@ -52,6 +53,17 @@ static void harden(void) {
   add_filter();
 }
 
+// Never repeats a name, and never returns.
+static void keep_renaming(void) {
+  for (unsigned count = 0;; count++) {
+    char name[16];
+    snprintf(name, sizeof name, "subject%x", count);
+    CHECK(prctl(PR_SET_NAME, name));
+  }
+}
+
+static void say_stopped(int signal) { _exit(write(1, "stopped\n", 8) != 8); }
+
 static char **closing_bracket(char **step) {
   for (int depth = 0;; step++) {
     depth += (**step == '[') - (**step == ']');
@@ -67,14 +79,18 @@ static void *run(void *steps) {
     else if (!strcmp(*step, "bound")) bound(atoll(*++step));
     else if (!strcmp(*step, "sleep")) usleep(atoi(*++step) * 1000);
     else if (!strcmp(*step, "name")) CHECK(prctl(PR_SET_NAME, *++step));
+    else if (!strcmp(*step, "keep-renaming")) keep_renaming();
     else if (!strcmp(*step, "open")) CHECK(open(*++step, O_RDONLY | O_CLOEXEC));
     else if (!strcmp(*step, "socket")) CHECK(socket(AF_UNIX, SOCK_STREAM, 0));
+    else if (!strcmp(*step, "pipe")) CHECK(pipe2((int[2]){0}, O_CLOEXEC));
     else if (!strcmp(*step, "own-files")) CHECK(unshare(CLONE_FILES));
     else if (!strcmp(*step, "undumpable")) CHECK(prctl(PR_SET_DUMPABLE, 0));
     else if (!strcmp(*step, "ignore-term")) signal(SIGTERM, SIG_IGN);
+    else if (!strcmp(*step, "report-term")) signal(SIGTERM, say_stopped);
     else if (!strcmp(*step, "setsid")) CHECK(setsid());
     else if (!strcmp(*step, "wait")) CHECK(wait(NULL));
     else if (!strcmp(*step, "say-ready")) CHECK(write(1, "ready\n", 6));
+    else if (!strcmp(*step, "exit")) _exit(atoi(*++step));
     else if (!strcmp(*step, "exit-thread")) syscall(SYS_exit, 0);
     else if (!strcmp(*step, "exec")) CHECK(execv(step[1], step + 1));
     else if (!strcmp(*step, "map-rwx")) {
