@@ -13,6 +13,11 @@ test "one bad child fails the service, however little of the run was covered" {
   expect verdict_on(Sweep { samples: [good(), child], ended: each(2010ms, 1h) }) == :failed
 }
 
+test "a violation outranks a hidden process" {
+  sweep = Sweep { samples: [sample_of([thread_with(loose)])], hidden: [11], ended: 2010ms }
+  expect verdict_on(sweep) == :failed
+}
+
 test "a pass needs a process, enough coverage and nothing hidden" {
   expect verdict_on(Sweep { samples: [good()], ended: 2111ms }) == :passed
   expect verdict_on(Sweep { samples: [good()], ended: 2112ms }) == :inconclusive

@@ -15,7 +15,7 @@ data FakeLinks {
   reads: Int = 0,
 }
 
-type Event = rename | stall
+type Event = rename | stall | replace_thread | deny
 
 FakeLinks is Links {
   fn program(edit self, pid: Int, thread: Int) -> List<u8> fails LinkError {
@@ -23,6 +23,11 @@ FakeLinks is Links {
     match @meanwhile {
       some(:rename) => write_stat(pid, thread, "helper-{@reads}")
       some(:stall) => Process.time_asleep += 1s
+      some(:replace_thread) => {
+        write_stat(pid, thread, "helper", is_zombie: true)
+        add_thread(pid, 100 + @reads)
+      }
+      some(:deny) => fail LinkError.unreadable
       none => {}
     }
 
@@ -54,13 +59,12 @@ fn write_stat(pid: Int, id: Int, name: Str, is_zombie: Bool = false) {
 }
 
 fn add_thread(pid: Pid, id: Pid, children: Str = "", is_zombie: Bool = false) {
-  folder: Path = "/proc/{pid}/task/{id}"
-  io.make_folders("{folder}/fd")
-  io.save("{folder}/fd/3", "")
+  folder = "/proc/{pid}/task/{id}"
+  Fs.write_file("{folder}/fd/3", "")
   write_stat(pid, id, "helper", is_zombie)
-  io.save("{folder}/status", confined_lines.join("\n"))
-  io.save("{folder}/maps", if is_zombie { "" } else { "1000-2000 rwxp 0 0:0 0 [heap]\n" })
-  io.save("{folder}/children", children)
+  Fs.write_file("{folder}/status", confined_lines.join("\n"))
+  Fs.write_file("{folder}/maps", if is_zombie { "" } else { "1000-2000 rwxp 0 0:0 0 [heap]\n" })
+  Fs.write_file("{folder}/children", children)
 }
 
 fn sweep_from(roots: [Pid]) -> Sweep { sweep(roots, Inherited { filters: 0, files: [] }) }
@@ -166,6 +170,19 @@ test "each other thing that can't be read turns a pass into a doubt" {
   expect outcome_under(unrestricted) == (:inconclusive, [problem])
 }
 
+test "a program that can't be read is a doubt, even for a role that goes by name" {
+  add_thread(10, 10)
+  Links.meanwhile = :deny
+  expect outcome_under(unrestricted) == (:inconclusive, ["its program couldn't be read"])
+}
+
+test "a thread isn't taken to have exited when there's no telling" {
+  add_thread(10, 10)
+  add_thread(10, 11)
+  Fs.denied = ["", "/stat", "/status"].map(name => "/proc/10/task/11{name}")
+  expect outcome_under(unrestricted).0 == :inconclusive
+}
+
 test "a child that can't be inspected keeps its parent's service from passing" {
   add_thread(10, 10, "20 ")
   add_thread(20, 20)
@@ -180,6 +197,20 @@ test "a process that renames itself during every look is still sampled, and so i
   add_thread(20, 20)
   Links.meanwhile = :rename
   expect sweep_from([10]).samples.map(sample => sample.id.pid) == [10, 20]
+}
+
+test "a sample that overlaps a rename is taken again" {
+  add_thread(10, 10)
+  Links.meanwhile = :rename
+  name = sweep_from([10]).samples[0].name
+  expect name == "helper-{Links.reads - 1}" and name != "helper-1"
+}
+
+test "a process whose threads are replaced faster than they're read is a doubt, and not gone" {
+  add_thread(10, 10)
+  Links.meanwhile = :replace_thread
+  expect outcome_under(unrestricted)
+    == (:inconclusive, ["its mappings couldn't be read", "its program couldn't be read"])
 }
 
 test "a sample's time is when it began, and a sweep's is when it ended" {

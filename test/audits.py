@@ -143,6 +143,15 @@ class Audits(unittest.TestCase):
         report = audit("passed", "harden sleep 600 exit 7")
         self.assertIn("The first process exited with 7.", report["ending"])
 
+    def test_service_is_out_of_reach_of_the_terminal(self):
+        auditor = self.start_ready("harden say-ready sleep 30000")
+        tasks = Path(f"/proc/{auditor.pid}/task")
+        (pid,) = "".join(path.read_text() for path in tasks.glob("*/children")).split()
+        session, standard_input = os.getsid(int(pid)), os.readlink(f"/proc/{pid}/fd/0")
+        auditor.terminate()
+        finish(auditor, "passed")
+        self.assertEqual((session, standard_input), (int(pid), "/dev/null"))
+
     def start_ready(self, steps, **settings):
         auditor = start(steps, **settings)
         self.assertEqual(auditor.stderr.readline(), b"ready\n")

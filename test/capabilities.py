@@ -1,5 +1,5 @@
 #!/usr/bin/env python3
-"""Audits real threads that keep a capability. The names and numbers come from the kernel's header."""
+"""Audits real threads that keep a capability. Names and numbers come from the kernel's header."""
 import os
 import re
 import subprocess
