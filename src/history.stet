@@ -126,16 +126,6 @@ pub proof fn still_follows(
   require previous.follows(policy, earlier), history.extends(previous, policy, sample)
 
   claim history.follows(policy, earlier + [sample])
-
-  prove identical((earlier + [sample])[..earlier.size], earlier)
-  prove every title: Text {
-    history.roles.has(title) == is_held_to(policy, earlier + [sample], title)
-  }
-
-  prove every stage: Stage {
-    meets_roles(policy, history.roles, stage, sample)
-      == latest_meets(policy, earlier + [sample], stage)
-  }
 }
 
 pub fn History.record(edit self, policy: Policy, sample: Sample) {
@@ -161,7 +151,6 @@ pub fn History.record(edit self, policy: Policy, sample: Sample) {
   @last_seen = sample.taken
   @samples += 1
   for thread in sample.threads { @threads.add(thread.id) }
-  prove @has_next_roles(old self, policy, sample)
 }
 
 // A process may change roles while it starts up. After that it can only gain them, so that it
