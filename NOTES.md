@@ -22,7 +22,8 @@
 - Paths are compared as /proc shows them: with links resolved, and with " (deleted)" after a file that's been removed.
 - A mapping counts as writable and executable only if it's both at once. Two mappings of one file, with one permission each, don't.
 - What's missing or unreadable makes the audit inconclusive, even if the policy wouldn't have restricted it. A violation outranks that.
-- A thread that's exiting, or partway through an exec, isn't observed, but its children are. A look that overlaps the process's exit isn't a sample, and one that overlaps an exec, a rename or a failed read is taken again, up to three times in all.
+- A thread that's exiting, or partway through an exec, isn't observed, but its children are. A look that overlaps the process's exit isn't a sample, and one that overlaps an exec, a rename or a failed read is taken again, up to three times in all, and the last one stands.
+- A thread that exits while it's being read is judged by its status. Its unread files and children raise no doubt.
 - A finding gives the first and last times that it was seen. It needn't have held all the time between them.
 - The service's exit status is reported, but doesn't affect the verdict.
-- SIGINT, SIGTERM and SIGHUP end the audit, with a report. What's left of the service then gets SIGTERM, and SIGKILL within a few seconds. That shutdown isn't audited.
+- SIGINT, SIGTERM and SIGHUP end the audit, with a report, though SIGHUP is ignored under nohup. What's left of the service then gets SIGTERM, and SIGKILL within a few seconds. That shutdown isn't audited.

@@ -68,20 +68,33 @@ A process is held to its `startup` rules for `grace_ms` from its birth, and then
 
 A sweep is one look at every process. A moment is covered if a sweep ended within `max_gap_ms` after it, and a pass needs `min_coverage_percent`. Both have the defaults shown above. A sweep takes roughly 40 µs for each thread, plus 3 µs for each descriptor in each thread, so a very large service needs a longer gap.
 
-Sampling can miss a thread, a process or a file that comes and goes between two sweeps. /proc shows how many filters a thread has, but not what they allow. So this finds a service's mistakes, and doesn't contain a hostile one.
+Sampling can miss a thread, a process or a file that comes and goes between two sweeps, and a sweep can miss a process just as it gets a new parent. /proc shows how many filters a thread has, but not what they allow. So this finds a service's mistakes, and doesn't contain a hostile one.
 
 ## What's proved
 
-For any policy, and any samples in order of time:
-- A process passes only if every thread in every sample met the rules of its role and stage, and its last sample met its running rules. If they met the rules of all the roles that it was given, it does pass.
-- Whether a process is in its grace period depends only on its age, so no new name restarts it. Once it has been sampled after that period, it never loses a role.
-- A process that matches no role is held to every role.
-- A sample that lacks a status field that's checked, or its program, mappings, open files or children, rules out a pass.
-- The service passes only if a process was sampled, all that were sampled passed, none was hidden, and the measured coverage reached the policy's minimum.
-- The covered time is never more than the run, nor more than `max_gap_ms` for each sweep, and its share is never rounded up.
+For any policy, and any sweeps in order of time:
+- Every sweep is judged, and each sample goes into the history of its own process and no other.
+- A process passes exactly when every thread in every sample met the rules of its roles and stage, and its last sample met its running rules.
+- Whether a process is in its grace period depends only on its age, so no new name restarts it.
+- A process is held to the roles that it matches, or to every role if it matches none. It also keeps those that it had in any sample after its grace period, and has no others.
+- A pattern matches just as described above, and a list of capabilities allows just the bits that a separate table of the kernel's numbers gives.
+- A status field has a value only if the status has exactly one line for it.
+- A sample that has no threads, or lacks its program, mappings, open files, children or a status field, rules out a pass. The fields are Name, Uid, Gid, Groups, the five capability sets, NoNewPrivs, Seccomp and Seccomp_filters.
+- The covered time is exactly the moments that a sweep ended within `max_gap_ms` after, so quick sweeps can't pay for a stall. Its share is rounded down to 0.1%, and no gap is longer than the longest one recorded.
+- The report's verdict is "passed" exactly when a process was sampled, all that were sampled passed, none was hidden, and coverage reached the policy's minimum. No other verdict has exit code 0.
 
 ## What's only tested
 
-Finding the processes and threads, reading and parsing /proc, reading the policy, matching a name or a path, numbering capabilities, telling failed from inconclusive, the report, the exit code, and starting and stopping the service. The scripts in test/ audit real processes, and need Python 3 and a static C library.
+The proofs take a sweep's contents and times as given, and stop at the verdict. So these are only tested:
+- Finding every process and thread, reading /proc and the clock, and telling what has exited from what can't be read.
+- Parsing /proc, including the value in a status line, and that an exec leaves a process's time of birth alone.
+- Which open files are left out as the auditor's own, and how many filters are.
+- Reading the policy, and that the capabilities' names and numbers are the kernel's.
+- Telling failed from inconclusive, a finding's threads and times, the rest of the report, printing it, and returning the exit code.
+- Starting and stopping the service, and signals.
+
+That sweeps come in order of time is checked on every sweep, as the program runs.
+
+The scripts in test/ audit real processes, and need Python 3.9 and a static C library. test/capabilities.py also needs CAP_SETPCAP and CAP_NET_RAW, and is skipped without them. No script runs a service that changes its user, or a /proc with hidepid.
 
 src/links.c reads the links in /proc. It runs in the auditor's own process, so the proofs depend on its behaving.
