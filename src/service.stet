@@ -1,10 +1,13 @@
 // Launches the service, keeps hold of the processes that it orphans, and stops them all at the end.
 import error
 import exec
+import system { FsError }
 import ./sample { Pid }
 
 // How long processes get between SIGTERM and SIGKILL.
 const time_to_exit = 2s
+
+const listing_attempts = 3
 
 pub type Service {
   child: exec.Child,
@@ -30,12 +33,29 @@ pub fn Service.roots(edit self) -> List<Pid>? {
   if @exit is none and Exec.has_ended(@child) { @exit = exec.wait_for_end(@child) }
 
   // An orphan that has exited may have left others since the listing, so that's not yet the end.
-  :ok(orphans) = Exec.adopted() else fail error.other("can't list the service's orphans")
+  orphans = list_orphans() catch cause {
+    fail error.other("can't list the service's orphans: {cause}")
+  }
+
   reaped = reap_orphans()
   if @exit is not none and orphans.is_empty() and reaped == 0 { return none }
 
   // The first process's ID is 0 once it's gone.
   ([Exec.pid(@child)] + orphans).filter_map(pid => Pid.of(pid))
+}
+
+// A listing fails as :busy if it takes over a second, even if that's only because the auditor was
+// suspended meanwhile. A stall should cost coverage, and not the whole report.
+fn list_orphans() -> List<Int> fails FsError {
+  for _ in 0..listing_attempts {
+    match Exec.adopted() {
+      :ok(orphans) => return orphans
+      :failed(:busy) => {}
+      :failed(cause) => fail cause
+    }
+  }
+
+  fail FsError.busy
 }
 
 fn reap_orphans() -> Int {
