@@ -25,5 +25,6 @@
 - A thread that's exiting, or partway through an exec, isn't observed, but its children are. A look that overlaps the process's exit isn't a sample, and one that overlaps an exec, a rename or a failed read is taken again, up to three times in all, and the last one stands.
 - A thread that exits while it's being read is judged by its status. Its unread files and children raise no doubt.
 - A finding gives the first and last times that it was seen. It needn't have held all the time between them.
+- If the auditor is suspended, the service runs on, and the stall counts against coverage.
 - The service's exit status is reported, but doesn't affect the verdict.
 - SIGINT, SIGTERM and SIGHUP end the audit, with a report, though SIGHUP is ignored under nohup. What's left of the service then gets SIGTERM, and SIGKILL within a few seconds. That shutdown isn't audited.

@@ -91,7 +91,7 @@ The proofs take a sweep's contents and times as given, and stop at the verdict. 
 - Which open files are left out as the auditor's own, and how many filters are.
 - Reading the policy, and that the capabilities' names and numbers are the kernel's.
 - Telling failed from inconclusive, a finding's threads and times, the rest of the report, printing it, and returning the exit code.
-- Starting and stopping the service, and signals.
+- Starting and stopping the service, signals, and carrying on after the auditor is suspended.
 
 That sweeps come in order of time is checked on every sweep, as the program runs.
 

@@ -66,9 +66,18 @@ fn reap_orphans() -> Int {
 
 pub fn Service.stop(take self) {
   if @exit is none { _ = exec.stop(@child, :term, time_to_exit) }
-  exec.stop_adopted(:term, time_to_exit) catch cause {
+  stop_orphans() catch cause {
     Log.line("hardened: some of the service may still be running: {cause}")
   }
 
   _ = reap_orphans()
+}
+
+// A stall can cut this short, as in `list_orphans`. There's just one more try, since :busy can also
+// mean that a process outlived SIGKILL, which takes seconds to find out.
+fn stop_orphans() fails FsError {
+  exec.stop_adopted(:term, time_to_exit) catch cause {
+    if cause != :busy { fail cause }
+    exec.stop_adopted(:term, time_to_exit)
+  }
 }
