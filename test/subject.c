@@ -95,6 +95,9 @@ static void *run(void *steps) {
     else if (!strcmp(*step, "exec")) CHECK(execv(step[1], step + 1));
     else if (!strcmp(*step, "map-rwx")) {
       CHECK(mmap(NULL, 4096, PROT_WRITE | PROT_EXEC, MAP_PRIVATE | MAP_ANONYMOUS, -1, 0));
+    } else if (!strcmp(*step, "move")) {
+      CHECK(rename(step[1], step[2]));
+      step += 2;
     } else if (!strcmp(*step, "thread")) {
       pthread_t thread;
       if (pthread_create(&thread, NULL, run, step + 2)) errx(90, "can't start a thread");
