@@ -7,12 +7,14 @@ import ./policy { Policy, Role, Rules, unrestricted }
 import ./report
 
 data FakeLinks {
-  targets: Map<Int, Text> = Map(),  // Any other descriptor leads to /file-THREAD.
+  targets: Map<Int, Text> = Map(),  // Otherwise, 2 leads to /log.N and the rest to /file-THREAD.
   failure: LinkError? = none,
   closed: Int? = none,       // This descriptor is closed just after it's listed.
   exiting: Int? = none,      // This thread exits while its descriptors are being read.
   meanwhile: Event? = none,  // Happens whenever a program is read, which is partway through a look.
   reads: Int = 0,
+  rotations: List<Int> = [],  // Standard error is renamed after this many descriptors are read.
+  descriptor_reads: Int = 0,
 }
 
 type Event = rename | stall | replace_thread | deny
@@ -34,7 +36,12 @@ FakeLinks is Links {
     copy "/bin/service".bytes
   }
 
-  fn descriptor(self, pid: Int, thread: Int, number: Int) -> List<u8> fails LinkError {
+  fn descriptor(edit self, pid: Int, thread: Int, number: Int) -> List<u8> fails LinkError {
+    @descriptor_reads += 1
+    if number == 2 and not @targets.has(2) {
+      return concat(["/log.{@rotations.count(after => after < @descriptor_reads)}"])
+    }
+
     if @failure is some(failure) { fail failure }
     if @closed == number { fail LinkError.missing }
     if @exiting == thread {
@@ -268,4 +275,15 @@ test "a thread that exits partway through a look is still judged by its status" 
   io.save("/proc/10/task/11/status", confined_lines.join("\n").replace("Privs:\t1", "Privs:\t0"))
   Links.exiting = 11
   expect outcome_under(tight) == (:failed, ["no_new_privs isn't set"])
+}
+
+test "standard error is left out whenever it's renamed, and nothing else is" {
+  add_thread(Process.own_pid, Process.own_pid)
+  add_thread(10, 10)
+  io.save("/proc/10/task/10/fd/2", "")
+  Links.rotations = [each(0..12), each(0..12)]
+  inherited = read_inherited() else panic("the auditor's status was written above")
+  for _ in 0..3 {
+    expect sweep([10], inherited).samples[0].threads[0].open_files == ["/file-10"]
+  }
 }
