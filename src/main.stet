@@ -7,7 +7,7 @@ import ./audit { Audit }
 import ./history { Verdict }
 import ./policy { Policy }
 import ./report { Report }
-import ./sampler { Inherited }
+import ./sampler
 import ./service { Service }
 
 type Period = Duration where it > 0s, "has to be more than zero"
@@ -59,11 +59,12 @@ fn main() -> u8 {
 }
 
 fn run(options: Options, promised: Policy, signals: sockets.SignalQueue) -> Report {
-  inherited = sampler.read_inherited() else fail error.other("can't read its own state in /proc")
+  inherited_filters =
+    sampler.read_inherited_filters() else fail error.other("can't read its own state in /proc")
   launched = Clock.now()
   var audit = Audit.new(promised, sampler.now())
   var running = service.launch(options.program.setting(), options.arguments.texts())
-  ending = watch(edit running, edit audit, inherited, options, signals) catch e {
+  ending = watch(edit running, edit audit, inherited_filters, options, signals) catch e {
     running.stop()
     fail e
   }
@@ -77,7 +78,7 @@ fn run(options: Options, promised: Policy, signals: sockets.SignalQueue) -> Repo
 fn watch(
   edit running: Service,
   edit audit: Audit,
-  inherited: Inherited,
+  inherited_filters: u32,
   options: Options,
   signals: sockets.SignalQueue,
 ) -> Ending {
@@ -92,7 +93,7 @@ fn watch(
   loop {
     var next_sweep = sampler.now() + options.interval
     roots = running.roots()
-    audit.add_sweep(sampler.sweep(roots else [], inherited))
+    audit.add_sweep(sampler.sweep(roots else [], inherited_filters))
     if roots is none { return :service_exited }
     if is_interrupted { return :interrupted }
     if options.duration is some(limit) {

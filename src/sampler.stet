@@ -8,9 +8,6 @@ import ./proc_text { Stat }
 import ./sample { Pid, ProcessId, Sample, Sweep, Thread }
 import ./status { Status }
 
-// What the service gets from the auditor, and so earns neither credit nor blame for.
-pub data Inherited { filters: u32, files: List<List<u8>> }
-
 // What all the threads of a process share.
 data Memory { program: Text?, writable_code: List<Text>? }
 
@@ -22,22 +19,20 @@ const attempts = 3
 // Uses the clock that the kernel gives a process's time of birth by.
 pub fn now() -> Duration { Process.read_clock(:since_boot) / 1000 * 1us }
 
-// The service is launched with /dev/null and the auditor's standard error.
-pub fn read_inherited() -> Inherited? {
+// Counts the seccomp filters that the service gets from the auditor, and so earns no credit for.
+pub fn read_inherited_filters() -> u32? {
   pid = Process.pid()
-  filters = try status.parse(try read_file(pid, pid, "status")).filters
-  standard_error = Links.descriptor(pid, pid, 2) catch _ { return none }
-  Inherited { filters, files: [copy "/dev/null".bytes, standard_error] }
+  status.parse(try read_file(pid, pid, "status")).filters
 }
 
 // Samples these processes and all their descendants.
-pub fn sweep(roots: [Pid], inherited: Inherited) -> Sweep {
+pub fn sweep(roots: [Pid], inherited_filters: u32) -> Sweep {
   var samples = List<Sample>(), hidden = List<Pid>()
   var waiting = copy roots, visited = Set<Pid>()
   while waiting.pop() is some(pid) {
     if visited.has(pid) { continue }
     visited.add(pid)
-    match sample_steadily(pid, inherited, edit waiting) {
+    match sample_steadily(pid, inherited_filters, edit waiting) {
       :sampled(sample) => samples.push(sample)
       :hidden => hidden.push(pid)
       :left => {}
@@ -50,10 +45,10 @@ pub fn sweep(roots: [Pid], inherited: Inherited) -> Sweep {
 // A sample that overlaps an exec can mix two programs, or find neither, so it's taken again. The
 // last one stands, or a process could avoid the audit by renaming itself all the time.
 // Whatever the outcome, this adds the children that it finds to `children`.
-fn sample_steadily(pid: Pid, inherited: Inherited, edit children: List<Pid>) -> Outcome {
+fn sample_steadily(pid: Pid, inherited_filters: u32, edit children: List<Pid>) -> Outcome {
   for _ in 1..attempts {
     program_before = read_program(pid, pid)
-    outcome = sample_process(pid, inherited, edit children)
+    outcome = sample_process(pid, inherited_filters, edit children)
     is_steady = match outcome {
       :sampled(sample) => is_whole(sample)
         and sample.program == program_before
@@ -65,7 +60,7 @@ fn sample_steadily(pid: Pid, inherited: Inherited, edit children: List<Pid>) -> 
     if is_steady { return outcome }
   }
 
-  sample_process(pid, inherited, edit children)
+  sample_process(pid, inherited_filters, edit children)
 }
 
 fn is_whole(sample: Sample) -> Bool {
@@ -74,13 +69,11 @@ fn is_whole(sample: Sample) -> Bool {
     and sample.threads.all(thread => was_read(thread))
 }
 
-fn sample_process(pid: Pid, inherited: Inherited, edit children: List<Pid>) -> Outcome {
+fn sample_process(pid: Pid, inherited_filters: u32, edit children: List<Pid>) -> Outcome {
   // The time comes first, so that what was read during startup is never judged as if it were later.
   taken = now()
   stat = read_stat(pid, pid) else return hidden_or_gone(pid)
-  (threads, found) = read_threads(pid, inherited, edit children) catch _ {
-    return hidden_or_gone(pid)
-  }
+  (threads, found) = read_threads(pid, edit children) catch _ { return hidden_or_gone(pid) }
 
   memory = found else return :left
   :sampled(Sample {
@@ -90,7 +83,7 @@ fn sample_process(pid: Pid, inherited: Inherited, edit children: List<Pid>) -> O
     program: memory.program,
     writable_code: memory.writable_code,
     threads,
-    inherited_filters: inherited.filters,
+    inherited_filters,
   })
 }
 
@@ -101,11 +94,7 @@ fn hidden_or_gone(pid: Pid) -> Outcome {
 
 // The memory is none if all the threads have left. It's read through a thread that's still alive
 // afterward, since the main thread may exit before the others, and then shows none.
-fn read_threads(
-  pid: Pid,
-  inherited: Inherited,
-  edit children: List<Pid>,
-) -> (List<Thread>, Memory?) {
+fn read_threads(pid: Pid, edit children: List<Pid>) -> (List<Thread>, Memory?) {
   var threads = List<Thread>(), listed = Set<Pid>()
   for _ in 0..attempts {
     ids = io.list_names("/proc/{pid}/task")
@@ -114,7 +103,7 @@ fn read_threads(
     if ids.is_empty() { return (threads, none) }
     listed.extend(ids)
     for id in ids {
-      if read_thread(pid, id, inherited) is some(thread) {
+      if read_thread(pid, id) is some(thread) {
         children.extend(thread.children else [])
         threads.push(thread)
       } else {
@@ -133,12 +122,12 @@ fn read_threads(
 }
 
 // Returns none if the thread had already left. If it leaves partway, what was read still counts.
-fn read_thread(pid: Pid, id: Pid, inherited: Inherited) -> Thread? {
+fn read_thread(pid: Pid, id: Pid) -> Thread? {
   if has_left(pid, id) { return none }
   thread = Thread {
     id,
     status: read_file(pid, id, "status").map(text => status.parse(text)) else Status {},
-    open_files: read_open_files(pid, id, inherited),
+    open_files: read_open_files(pid, id),
     children: read_children(pid, id),
   }
 
@@ -182,7 +171,9 @@ fn read_program(pid: Pid, id: Pid) -> Text? {
   Links.program(pid, id).utf8_lossy() catch _ { return none }
 }
 
-fn read_open_files(pid: Pid, id: Pid, inherited: Inherited) -> List<Text>? {
+// Leaves out /dev/null and the auditor's standard error, which the service is launched with.
+fn read_open_files(pid: Pid, id: Pid) -> List<Text>? {
+  standard_error = try read_standard_error()
   names = io.list_names("/proc/{pid}/task/{id}/fd") catch _ { return none }
   var files = List<Text>()
   for name in names {
@@ -193,8 +184,16 @@ fn read_open_files(pid: Pid, id: Pid, inherited: Inherited) -> List<Text>? {
       }
     }
 
-    if not inherited.files.has(target) { files.push(proc_text.open_file_name(target)) }
+    if target != "/dev/null".bytes and target != standard_error {
+      files.push(proc_text.open_file_name(target))
+    }
   }
 
-  files
+  if read_standard_error() == standard_error { files } else { none }
+}
+
+// Its name changes when a log is rotated, or a terminal hangs up.
+fn read_standard_error() -> List<u8>? {
+  pid = Process.pid()
+  Links.descriptor(pid, pid, 2) catch _ { return none }
 }
