@@ -7,7 +7,7 @@ import time
 import unittest
 from pathlib import Path
 
-from auditing import audit, build_subject, finish, problems, start
+from auditing import audit, build_codeless, build_subject, finish, problems, start
 
 NO_FILTER = "has too few seccomp filters"
 CONFINED_AUDITOR = ["./subject", "harden", "exec"]
@@ -110,6 +110,12 @@ class Audits(unittest.TestCase):
         report = audit("failed", "harden name \udcff)\nSeccomp:\t0 socket sleep 900")
         self.assertTrue(report["processes"][0]["is_unknown_role"])
         self.assertEqual(list(problems(report)), ['has "socket" open'])
+
+    def test_program_that_seems_never_to_finish_its_exec(self):
+        build_codeless()
+        steps = "fork [ exec ./codeless ] harden sleep 30000"
+        report = audit("failed", steps, options=["--duration", "900ms"])
+        self.assertEqual(problems(report)[NO_FILTER], ["codeless"])
 
     def test_inherited_filter_earns_no_credit(self):
         report = audit("failed", "sleep 900", wrapper=CONFINED_AUDITOR)
