@@ -1,5 +1,6 @@
-fn stat_line(name: Str, flags: Int, code: Str = "4096 8192") -> Text {
-  "7 ({name}) S 1 7 7 0 -1 {flags} 90 0 0 0 0 0 0 0 20 0 1 0 1234 3133440 400 99 {code} 0\n"
+fn stat_line(name: Str, flags: Int, code: Str = "4096 8192", environment_end: u64 = 9) -> Text {
+  "7 ({name}) S 1 7 7 0 -1 {flags} 90 0 0 0 0 0 0 0 20 0 1 0 1234 3133440 400 99 {code} "
+    + "{"0 ".repeat(23)}{environment_end} 0\n"
 }
 
 test "a name can't change the other fields of stat" {
@@ -8,11 +9,26 @@ test "a name can't change the other fields of stat" {
   expect parse_stat(stat_line(name, 4194564))?.has_left == true
 }
 
-expect parse_stat(stat_line("in-exec", 0, "0 0"))?.has_left == true
+expect parse_stat(stat_line("in-exec", 0, "0 0", environment_end: 0))?.has_left == true
 expect parse_stat(stat_line("undumpable", 0, "1 1"))?.has_left == false
 expect parse_stat(each("", "7 (cat", "7 (cat) S 1 7")) is none
 expect parse_pids("12 7 ") == [12, 7]
 expect parse_pids(each("0", "1 x")) is none
+
+test "a loaded program hasn't left, wherever its file puts its code" (start: u64, end: u64) {
+  expect parse_stat(stat_line("odd", 0, "{each(0, start)} {each(0, end)}"))?.has_left == false
+}
+
+test "reads a stat that a kernel wrote" {
+  line = """
+    26898 (python3) R 26788 26788 1436 0 -1 4194304 2870 6608 0 0 7 2 5 5 20 0 1 0 47603
+    16973824 3379 18446744073709551615 94582933172224 94582933172565 140731182253536 0 0 0 0
+    16781312 2 0 0 0 17 0 0 0 0 0 0 94582933183920 94582933184536 94583693611008
+    140731182262304 140731182262347 140731182262347 140731182264271 0
+    """
+  expect parse_stat(line.replace("\n", " "))
+    == Stat { name: "python3", born: 476030ms, has_left: false }
+}
 
 test "finds the mappings that are both writable and executable" {
   maps = """
