@@ -13,6 +13,7 @@ const flags_field = 6
 const start_time_field = 19
 const code_start_field = 23
 const code_end_field = 24
+const environment_end_field = 48
 
 pub fn parse_stat(text: [u8]) -> Stat? {
   // A process chooses its name, which may hold parentheses and spaces.
@@ -23,9 +24,12 @@ pub fn parse_stat(text: [u8]) -> Stat? {
   ticks = try (try fields.get(start_time_field)).parse_digits(10)
   code_start = try (try fields.get(code_start_field)).to_u64()
   code_end = try (try fields.get(code_end_field)).to_u64()
+  environment_end = try (try fields.get(environment_end_field)).to_u64()
 
-  // An exec sets the code's addresses last. A reader that may not see them gets 1 for both.
-  has_left = (flags & exiting_flag) != 0 or (code_start == 0 and code_end == 0)
+  // An exec sets these last. A program's file can put its code at 0, but not its environment. A
+  // reader that may not see them gets 0 for the environment, but 1 for the code.
+  is_in_exec = code_start == 0 and code_end == 0 and environment_end == 0
+  has_left = (flags & exiting_flag) != 0 or is_in_exec
   Stat { name: name.utf8_lossy(), born: tick * ticks, has_left }
 }
 

@@ -61,7 +61,7 @@ fn write_stat(pid: Int, id: Int, name: Str, is_zombie: Bool = false) {
   flags = if is_zombie { 4 } else { 0 }
   Fs.write_file(
     "/proc/{pid}/task/{id}/stat",
-    "{id} ({name}) S 1 7 7 0 -1 {flags} 0 0 0 0 0 0 0 0 20 0 1 0 0 0 0 0 1 1\n",
+    "{id} ({name}) S 1 7 7 0 -1 {flags} 0 0 0 0 0 0 0 0 20 0 1 0 0 0 0 0 1 1{" 0".repeat(25)}\n",
   )
 }
 
