@@ -155,6 +155,11 @@ class Audits(unittest.TestCase):
         self.assertEqual(len(report["processes"]), 2)
         self.assert_stopped(report)
 
+    def test_daemon_that_keeps_forking_is_reported_on_and_stopped(self):
+        steps = "fork [ setsid relay 15 say-ready ] sleep 30000"
+        report = audit("failed", steps, options=["--duration", "2s"])
+        self.assertEqual(report["processes"][0]["verdict"], "failed")
+
     def test_interrupt_still_reports(self):
         signal.signal(signal.SIGHUP, signal.SIG_DFL)  # In case this script runs under nohup.
         for number in signal.SIGINT, signal.SIGTERM, signal.SIGHUP:

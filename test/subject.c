@@ -18,6 +18,7 @@
 #include <sys/socket.h>
 #include <sys/syscall.h>
 #include <sys/wait.h>
+#include <time.h>
 #include <unistd.h>
 
 #define CHECK(call) ((long)(call) == -1 ? err(90, #call) : (void)0)
@@ -62,6 +63,15 @@ static void keep_renaming(void) {
   }
 }
 
+// Keeps handing over to a new child. Only the last one returns.
+static void relay(int seconds) {
+  for (time_t end = time(NULL) + seconds; time(NULL) < end;) {
+    pid_t child = fork();
+    CHECK(child);
+    if (child != 0) _exit(0);
+  }
+}
+
 static void say_stopped(int signal) { _exit(write(1, "stopped\n", 8) != 8); }
 
 static char **closing_bracket(char **step) {
@@ -80,6 +90,7 @@ static void *run(void *steps) {
     else if (!strcmp(*step, "sleep")) usleep(atoi(*++step) * 1000);
     else if (!strcmp(*step, "name")) CHECK(prctl(PR_SET_NAME, *++step));
     else if (!strcmp(*step, "keep-renaming")) keep_renaming();
+    else if (!strcmp(*step, "relay")) relay(atoi(*++step));
     else if (!strcmp(*step, "open")) CHECK(open(*++step, O_RDONLY | O_CLOEXEC));
     else if (!strcmp(*step, "socket")) CHECK(socket(AF_UNIX, SOCK_STREAM, 0));
     else if (!strcmp(*step, "pipe")) CHECK(pipe2((int[2]){0}, O_CLOEXEC));
