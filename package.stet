@@ -6,6 +6,9 @@ limits src/main.stet
   may run anything
   only src/service may use programs
   only src/service may use exec.any_program
+  // These wait until no more orphans are exiting, which is up to the service.
+  nobody may use Exec.adopted
+  nobody may use exec.stop_adopted
 
 // A sandboxed library may not inspect other processes, which is all that this one is for.
 foreign src/links trusted
