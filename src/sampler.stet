@@ -25,6 +25,15 @@ pub fn read_inherited_filters() -> u32? {
   status.parse(try read_file(pid, pid, "status")).filters
 }
 
+// Includes those that have exited, until they're reaped.
+pub fn read_own_children() -> List<Pid>? {
+  pid = Process.pid()
+  ids = list_threads(pid) catch _ { return none }
+  var children = List<Pid>()
+  for id in ids { children.append(try read_children(pid, id)) }
+  children
+}
+
 // Samples these processes and all their descendants.
 pub fn sweep(roots: [Pid], inherited_filters: u32) -> Sweep {
   var samples = List<Sample>(), hidden = List<Pid>()
@@ -97,9 +106,7 @@ fn hidden_or_gone(pid: Pid) -> Outcome {
 fn read_threads(pid: Pid, edit children: List<Pid>) -> (List<Thread>, Memory?) {
   var threads = List<Thread>(), listed = Set<Pid>()
   for _ in 0..attempts {
-    ids = io.list_names("/proc/{pid}/task")
-      .filter_map(name => proc_text.parse_pid(name))
-      .filter(id => not listed.has(id))
+    ids = list_threads(pid).filter(id => not listed.has(id))
     if ids.is_empty() { return (threads, none) }
     listed.extend(ids)
     for id in ids {
@@ -151,6 +158,10 @@ fn has_left(pid: Pid, id: Pid) -> Bool {
   }
 
   false
+}
+
+fn list_threads(pid: Pid) -> List<Pid> {
+  io.list_names("/proc/{pid}/task").filter_map(name => proc_text.parse_pid(name))
 }
 
 fn read_file(pid: Pid, id: Pid, name: Str) -> List<u8>? {

@@ -1,16 +1,23 @@
 // Launches the service, keeps hold of the processes that it orphans, and stops them all at the end.
 import error
 import exec
-import system { FsError }
+import tasks
+import unix { ProcessControl }
 import ./sample { Pid }
+import ./sampler
 
 // How long processes get between SIGTERM and SIGKILL.
 const time_to_exit = 2s
+
+// A shutdown counts rounds and not time, so that a stall can't make it give up.
+const stopping_rounds = 700
+const stopping_pause = 10ms
 
 const listing_attempts = 3
 
 pub type Service {
   child: exec.Child,
+  bystanders: List<Pid>,  // The auditor's earlier children, such as a shell's `> >(tee report)`.
   pub readonly exit: exec.StopResult? = none,  // How the first process ended, once it has.
 }
 
@@ -18,11 +25,12 @@ pub type Service {
 // session of its own, it doesn't get the terminal's Ctrl-C before the audit has ended.
 pub fn launch(program: Setting, arguments: [Text]) -> Service {
   if Exec.adopt_orphans() is :failed(cause) { fail error.other("can't adopt orphans: {cause}") }
+  bystanders = list_children()
   :ok(standard_error) =
     Exec.standard_stream(:error) else fail error.other("can't share standard error")
   options = exec.Start { output: :conn(standard_error), error: :inherit, group: :new_session }
   match exec.start(exec.any_program(program, arguments), options) {
-    :started(child) => Service { child }
+    :started(child) => Service { child, bystanders }
     :not_runnable => fail error.other("{program} isn't a program")
     :failed(cause) => fail error.other("can't start {program}: {cause}")
   }
@@ -31,53 +39,53 @@ pub fn launch(program: Setting, arguments: [Text]) -> Service {
 // Returns the processes that all the others descend from, or none if the whole service has exited.
 pub fn Service.roots(edit self) -> List<Pid>? {
   if @exit is none and Exec.has_ended(@child) { @exit = exec.wait_for_end(@child) }
-
-  // An orphan that has exited may have left others since the listing, so that's not yet the end.
-  orphans = list_orphans() catch cause {
-    fail error.other("can't list the service's orphans: {cause}")
-  }
-
-  reaped = reap_orphans()
-  if @exit is not none and orphans.is_empty() and reaped == 0 { return none }
-
-  // The first process's ID is 0 once it's gone.
-  ([Exec.pid(@child)] + orphans).filter_map(pid => Pid.of(pid))
+  roots = list_roots(edit @bystanders)
+  if @exit is not none and roots.is_empty() { none } else { roots }
 }
 
-// A listing fails as :busy if it takes over a second, even if that's only because the auditor was
-// suspended meanwhile. A stall should cost coverage, and not the whole report.
-fn list_orphans() -> List<Int> fails FsError {
+// Nothing is reaped during the listing, so if it's empty, there are no descendants left.
+fn list_roots(edit bystanders: List<Pid>) -> List<Pid> {
+  while Exec.reap() is :exited(reaped, _) | :killed(reaped, _) {
+    bystanders.retain(pid => pid != reaped)  // Its ID may be reused.
+  }
+
+  list_children().filter(pid => not bystanders.has(pid))
+}
+
+// A stall, or one of the auditor's threads exiting, can fail a read. That mustn't cost the report.
+fn list_children() -> List<Pid> {
   for _ in 0..listing_attempts {
-    match Exec.adopted() {
-      :ok(orphans) => return orphans
-      :failed(:busy) => {}
-      :failed(cause) => fail cause
-    }
+    if sampler.read_own_children() is some(children) { return children }
   }
 
-  fail FsError.busy
-}
-
-fn reap_orphans() -> Int {
-  var count = 0
-  while Exec.reap() is :exited(_, _) | :killed(_, _) { count += 1 }
-  count
+  fail error.other("can't list its own children in /proc")
 }
 
 pub fn Service.stop(take self) {
   if @exit is none { _ = exec.stop(@child, :term, time_to_exit) }
-  stop_orphans() catch cause {
+  stop_orphans(edit @bystanders) catch cause {
     Log.line("hardened: some of the service may still be running: {cause}")
   }
-
-  _ = reap_orphans()
 }
 
-// A stall can cut this short, as in `list_orphans`. There's just one more try, since :busy can also
-// mean that a process outlived SIGKILL, which takes seconds to find out.
-fn stop_orphans() fails FsError {
-  exec.stop_adopted(:term, time_to_exit) catch cause {
-    if cause != :busy { fail cause }
-    exec.stop_adopted(:term, time_to_exit)
+// Signals only the auditor's own children, whose IDs can't be reused until it reaps them. The rest
+// become its children as their parents exit.
+fn stop_orphans(edit bystanders: List<Pid>) {
+  deadline = sampler.now() + time_to_exit
+  var asked = Set<Pid>()
+  for _ in 0..stopping_rounds {
+    orphans = list_roots(edit bystanders)
+    if orphans.is_empty() { return }
+
+    // The newest comes first, as it may be about to hand over to a child.
+    for pid in orphans.reversed() {
+      if not asked.has(pid) { _ = ProcessControl.signal(pid, :term) }
+      if sampler.now() >= deadline { _ = ProcessControl.signal(pid, :kill) }
+    }
+
+    asked = Set.of(orphans)
+    _ = tasks.sleep(stopping_pause)
   }
+
+  fail error.other("it outlived SIGKILL")
 }

@@ -160,6 +160,14 @@ class Audits(unittest.TestCase):
         report = audit("failed", steps, options=["--duration", "2s"])
         self.assertEqual(report["processes"][0]["verdict"], "failed")
 
+    def test_earlier_child_of_the_auditor_is_left_alone(self):
+        wrapper = ["sh", "-c", 'sleep 20 >/dev/null 2>&1 & echo $! >bystander; exec "$@"', "sh"]
+        report = audit("passed", "harden sleep 600", wrapper=wrapper)
+        pid = int(Path("bystander").read_text())
+        self.assertIn("(sleep) S", Path(f"/proc/{pid}/stat").read_text())
+        os.kill(pid, signal.SIGKILL)
+        self.assertEqual(len(report["processes"]), 1)
+
     def test_interrupt_still_reports(self):
         signal.signal(signal.SIGHUP, signal.SIG_DFL)  # In case this script runs under nohup.
         for number in signal.SIGINT, signal.SIGTERM, signal.SIGHUP:
