@@ -15,12 +15,37 @@ data FakeLinks {
   reads: Int = 0,
   rotations: List<Int> = [],  // Standard error is renamed after this many descriptors are read.
   descriptor_reads: Int = 0,
+  changes: List<(Int, Change)> = [],  // Each happens once this many links have been read.
 }
 
 type Event = rename | stall | replace_thread | deny
 
+// A thread exits, and another gets its children. Each is given by its process's ID and its own.
+type Change = exit((Int, Int), heir: (Int, Int))
+
+fn FakeLinks.make_changes(self) {
+  for (after, change) in @changes {
+    if after == @reads + @descriptor_reads { change.make() }
+  }
+}
+
+fn Change.make(self) {
+  match self {
+    :exit((pid, id), (heir_pid, heir_id)) => {
+      write_stat(pid, id, "helper", is_zombie: true)
+      from = "/proc/{pid}/task/{id}/children"
+      to = "/proc/{heir_pid}/task/{heir_id}/children"
+      Fs.write_file(to, contents(to) + contents(from))
+      Fs.write_file(from, "")
+    }
+  }
+}
+
+fn contents(path: Str) -> Text { (Fs.files.get(path) else panic("it was added")).utf8_lossy() }
+
 FakeLinks is Links {
   fn program(edit self, pid: Int, thread: Int) -> List<u8> fails LinkError {
+    @make_changes()
     @reads += 1
     match @meanwhile {
       some(:rename) => write_stat(pid, thread, "helper-{@reads}")
@@ -37,6 +62,7 @@ FakeLinks is Links {
   }
 
   fn descriptor(edit self, pid: Int, thread: Int, number: Int) -> List<u8> fails LinkError {
+    @make_changes()
     @descriptor_reads += 1
     if number == 2 and not @targets.has(2) {
       return concat(["/log.{@rotations.count(after => after < @descriptor_reads)}"])
@@ -106,6 +132,14 @@ test "finds the children of a thread that's exiting, whether or not its process 
   expect sweep_from([10]).samples.map(sample => sample.id.pid) == [20]
   add_thread(10, 11)
   expect sweep_from([10]).samples.map(sample => sample.id.pid) == [10, 20]
+}
+
+test "finds a child that the auditor adopts during the sweep" {
+  add_thread(4242, 4242, "10 ")
+  add_thread(10, 10, "20 ")
+  add_thread(20, 20)
+  Links.changes = [(0, :exit((10, 10), (4242, 4242)))]
+  expect sweep_from([10]).samples.map(sample => sample.id.pid) == [20]
 }
 
 test "reads each thread's own files, apart from those that the auditor supplied" {
