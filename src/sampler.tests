@@ -142,6 +142,21 @@ test "finds a child that the auditor adopts during the sweep" {
   expect sweep_from([10]).samples.map(sample => sample.id.pid) == [20]
 }
 
+test "a process that lives through a sweep is sampled, whenever it moves and whoever gets it" {
+  add_thread(4242, 4242, "10 ")
+  add_thread(10, 10, "20 ")
+  add_thread(20, 20)
+  add_thread(20, 21, "30 ")
+  add_thread(20, 22)
+  add_thread(30, 30, "40 ")
+  add_thread(40, 40, "50 ")
+  add_thread(50, 50)
+  heir = each((4242, 4242), (10, 10), (20, 20), (20, 22))
+  Links.changes = [(each(0..25), :exit(each((20, 21), (30, 30)), heir))]
+  found = sweep_from([10]).samples.map(sample => sample.id.pid)
+  expect found.filter(pid => pid != 30).sorted() == [10, 20, 40, 50]
+}
+
 test "reads each thread's own files, apart from those that the auditor supplied" {
   add_thread(10, 10)
   add_thread(10, 11)
