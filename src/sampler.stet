@@ -34,14 +34,26 @@ pub fn read_own_children() -> List<Pid>? {
   children
 }
 
-// Samples these processes and all their descendants.
-pub fn sweep(roots: [Pid], inherited_filters: u32) -> Sweep {
+// Samples these processes and all their descendants. `bystanders` are the children of the auditor
+// that aren't part of the service.
+pub fn sweep(roots: [Pid], bystanders: [Pid], inherited_filters: u32) -> Sweep {
+  var outcomes = Map<Pid, Outcome>()
+  sample_trees(roots, inherited_filters, edit outcomes)
+
+  // An exiting thread's children move to another thread or up the tree, perhaps to one that has
+  // already been read. So list them all again, from the bottom up.
+  for _ in 1..attempts {
+    parents = outcomes.keys().reversed() + [Process.pid()]
+    missed = parents
+      .flat_map(pid => find_children(pid))
+      .filter(pid => not outcomes.has(pid) and not bystanders.has(pid))
+    if missed.is_empty() { break }
+    sample_trees(missed, inherited_filters, edit outcomes)
+  }
+
   var samples = List<Sample>(), hidden = List<Pid>()
-  var waiting = copy roots, visited = Set<Pid>()
-  while waiting.pop() is some(pid) {
-    if visited.has(pid) { continue }
-    visited.add(pid)
-    match sample_steadily(pid, inherited_filters, edit waiting) {
+  for pid, outcome in outcomes {
+    match outcome {
       :sampled(sample) => samples.push(sample)
       :hidden => hidden.push(pid)
       :left => {}
@@ -49,6 +61,21 @@ pub fn sweep(roots: [Pid], inherited_filters: u32) -> Sweep {
   }
 
   Sweep { samples, hidden, ended: now() }
+}
+
+fn sample_trees(roots: [Pid], inherited_filters: u32, edit outcomes: Map<Pid, Outcome>) {
+  var waiting = copy roots
+  while waiting.pop() is some(pid) {
+    if not outcomes.has(pid) {
+      outcomes[pid] = sample_steadily(pid, inherited_filters, edit waiting)
+    }
+  }
+}
+
+// Leaves out what can't be read, which the process's sample has already raised as a doubt.
+fn find_children(pid: Pid) -> List<Pid> {
+  ids = list_threads(pid) catch _ { return [] }
+  ids.flat_map(id => read_children(pid, id) else [])
 }
 
 // A sample that overlaps an exec can mix two programs, or find neither, so it's taken again. The

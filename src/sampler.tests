@@ -100,7 +100,7 @@ fn add_thread(pid: Pid, id: Pid, children: Str = "", is_zombie: Bool = false) {
   Fs.write_file("{folder}/children", children)
 }
 
-fn sweep_from(roots: [Pid]) -> Sweep { sweep(roots, 0) }
+fn sweep_from(roots: [Pid]) -> Sweep { sweep(roots, [], 0) }
 fn threads_of(pid: Pid) -> List<Thread> { sweep_from([pid]).samples[0].threads }
 
 // The least that a thread from `add_thread` needs.
@@ -299,7 +299,7 @@ test "only /dev/null and the auditor's own standard error are left out of the op
   }
 
   inherited = read_inherited_filters() else panic("the auditor's status was written above")
-  sample = sweep([10], inherited).samples[0]
+  sample = sweep([10], [], inherited).samples[0]
   expect sample.threads[0].open_files
     == [name, "/dev/nullb0", "anon_inode:[io_uring]", "/key (deleted)"]
   expect sample.inherited_filters == 1

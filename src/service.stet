@@ -17,7 +17,7 @@ const listing_attempts = 3
 
 pub type Service {
   child: exec.Child,
-  bystanders: List<Pid>,  // The auditor's earlier children, such as a shell's `> >(tee report)`.
+  pub readonly bystanders: List<Pid>,          // The auditor's children from before the launch.
   pub readonly exit: exec.StopResult? = none,  // How the first process ended, once it has.
 }
 
