@@ -16,6 +16,7 @@
 #include <sys/mman.h>
 #include <sys/prctl.h>
 #include <sys/socket.h>
+#include <sys/stat.h>
 #include <sys/syscall.h>
 #include <sys/wait.h>
 #include <time.h>
@@ -92,6 +93,7 @@ static void *run(void *steps) {
     else if (!strcmp(*step, "keep-renaming")) keep_renaming();
     else if (!strcmp(*step, "relay")) relay(atoi(*++step));
     else if (!strcmp(*step, "open")) CHECK(open(*++step, O_RDONLY | O_CLOEXEC));
+    else if (!strcmp(*step, "descend")) CHECK(mkdir(*++step, 0700)), CHECK(chdir(*step));
     else if (!strcmp(*step, "socket")) CHECK(socket(AF_UNIX, SOCK_STREAM, 0));
     else if (!strcmp(*step, "pipe")) CHECK(pipe2((int[2]){0}, O_CLOEXEC));
     else if (!strcmp(*step, "own-files")) CHECK(unshare(CLONE_FILES));
