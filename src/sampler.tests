@@ -9,6 +9,7 @@ import ./report
 data FakeLinks {
   targets: Map<Int, Text> = Map(),  // Otherwise, 2 leads to /log.N and the rest to /file-THREAD.
   failure: LinkError? = none,
+  denied: Int? = none,       // This descriptor can't be read.
   closed: Int? = none,       // This descriptor is closed just after it's listed.
   exiting: Int? = none,      // This thread exits while its descriptors are being read.
   meanwhile: Event? = none,  // Happens whenever a program is read, which is partway through a look.
@@ -70,6 +71,7 @@ FakeLinks is Links {
 
     if @failure is some(failure) { fail failure }
     if @closed == number { fail LinkError.missing }
+    if @denied == number { fail LinkError.unreadable }
     if @exiting == thread {
       write_stat(pid, thread, "helper", is_zombie: true)
       fail LinkError.unreadable
@@ -224,6 +226,32 @@ test "each other thing that can't be read turns a pass into a doubt" {
   add_thread(10, 10)
   Fs.denied = ["/proc/10/task/10/{name}"]
   expect outcome_under(unrestricted) == (:inconclusive, [problem])
+}
+
+test "nothing that's missing hides a violation that something else shows" {
+  add_thread(10, 10)
+  folder = "/proc/10/task/10"
+  for number in [4, 5] { Fs.write_file("{folder}/fd/{number}", "") }
+  Links.targets[4] = "/secret"
+  (bad_line, problem) = each(
+    ("NoNewPrivs:\t0", "no_new_privs isn't set"),
+    ("Seccomp:\t0", "has too few seccomp filters"),
+    ("Uid:\t0\t9\t9\t9", "has user ID 0"),
+    ("Gid:\t0\t9\t9\t9", "is in group 0"),
+    ("Groups:\t0", "is in group 0"),
+    ("CapEff:\t0000000000000001", "has effective capabilities chown"),
+  )
+  var others = confined_lines.filter(line => line.cut(':').0 != bad_line.cut(':').0)
+  match each("line", "descriptor", "children") {
+    "line" => _ = others.remove(each(0..others.size))
+    "descriptor" => Links.denied = each(3, 5)
+    else => Fs.denied = ["{folder}/children"]
+  }
+
+  Fs.write_file("{folder}/status", others.join("\n") + "\n{bad_line}")
+  (verdict, problems) = outcome_under(Rules { ..tight, allow_writable_code: false })
+  expect verdict == :failed and problems.has(problem) and problems.has(`has "/secret" open`)
+  expect problems.has(`has a writable and executable mapping of "[heap]"`)
 }
 
 test "a program that can't be read is a doubt, even for a role that goes by name" {
