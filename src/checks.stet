@@ -35,7 +35,7 @@ pub spec fn is_fully_known(sample: Sample, thread: Thread) -> Bool {
     and known.effective is not none
     and known.bounding is not none
     and known.ambient is not none
-    and thread.open_files is not none
+    and not thread.has_unread_files
     and thread.children is not none
     and sample.program is not none
     and sample.writable_code is not none
@@ -78,8 +78,7 @@ spec fn is_within(held: Mask?, allowed: [Capability]) -> Bool {
 }
 
 spec fn has_allowed_files(rules: Rules, thread: Thread) -> Bool {
-  thread.open_files is some(files)
-    and every file in files { rules.open_files.any(pattern => describes(pattern, file)) }
+  every file in thread.open_files { rules.open_files.any(pattern => describes(pattern, file)) }
 }
 
 pub fn problems(rules: Rules, sample: Sample, thread: Thread) -> List<Problem> {
@@ -102,14 +101,17 @@ fn new_privs_problems(rules: Rules, status: Status) -> List<Problem> {
 // A container's filter covers every process in it, and says nothing of what the service did.
 fn seccomp_problems(rules: Rules, status: Status, inherited_filters: u32) -> List<Problem> {
   mode = status.seccomp else return [:missing_field("Seccomp")]
-  filters = status.filters else return [:missing_field("Seccomp_filters")]
-  is_enough = match mode {
-    :disabled => false
-    :strict => true
-    :filter => Int(filters) - inherited_filters >= rules.min_seccomp_filters
+  is_short = match mode {
+    :disabled => true
+    :strict => false
+    :filter => status.filters is some(filters)
+      and Int(filters) - inherited_filters < rules.min_seccomp_filters
   }
 
-  if is_enough or rules.min_seccomp_filters == 0 { [] } else { [:too_few_filters] }
+  var found = List<Problem>()
+  if is_short and rules.min_seccomp_filters > 0 { found.push(:too_few_filters) }
+  if status.filters is none { found.push(:missing_field("Seccomp_filters")) }
+  found
 }
 
 fn identity_problems(rules: Rules, status: Status) -> List<Problem> {
@@ -136,10 +138,10 @@ fn mapping_problems(rules: Rules, sample: Sample) -> List<Problem> {
 }
 
 fn file_problems(rules: Rules, thread: Thread) -> List<Problem> {
-  files = thread.open_files else return [:unreadable(:open_files)]
-  files
+  forbidden = thread.open_files
     .filter(file => not rules.open_files.any(pattern => matches(pattern, file)))
     .map(file => Problem.open_file(file))
+  if thread.has_unread_files { forbidden + [:unreadable(:open_files)] } else { forbidden }
 }
 
 // Without these, a thread can't be named, and its process may have been given the wrong role, or

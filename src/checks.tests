@@ -49,7 +49,8 @@ test "what couldn't be read is a problem even under rules that allow anything" {
   thread = Thread {
     id: 10,
     status: Status { ..confined, filters: none },
-    open_files: none,
+    open_files: [],
+    has_unread_files: true,
     children: none,
   }
 

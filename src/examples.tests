@@ -36,7 +36,7 @@ pub const confined_lines: List<Text> = [
 ]
 
 pub fn thread_with(status: Status, id: Pid = 10) -> Thread {
-  Thread { id, status, open_files: [], children: [] }
+  Thread { id, status, open_files: [], has_unread_files: false, children: [] }
 }
 
 // Process 10, which was born one second after boot.

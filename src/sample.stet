@@ -10,7 +10,8 @@ pub data ProcessId { pid: Pid, born: Duration }
 pub data Thread {
   id: Pid,
   status: Status,
-  open_files: List<Text>?,  // A thread can have a table of descriptors to itself.
+  open_files: List<Text>,  // A thread can have a table of descriptors to itself.
+  has_unread_files: Bool,
   children: List<Pid>?,
 }
 

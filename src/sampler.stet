@@ -158,20 +158,22 @@ fn read_threads(pid: Pid, edit children: List<Pid>) -> (List<Thread>, Memory?) {
 // Returns none if the thread had already left. If it leaves partway, what was read still counts.
 fn read_thread(pid: Pid, id: Pid) -> Thread? {
   if has_left(pid, id) { return none }
+  (open_files, has_unread_files) = read_open_files(pid, id)
   thread = Thread {
     id,
     status: read_file(pid, id, "status").map(text => status.parse(text)) else Status {},
-    open_files: read_open_files(pid, id),
+    open_files,
+    has_unread_files,
     children: read_children(pid, id),
   }
 
   if was_read(thread) or not has_left(pid, id) { return thread }
   if thread.status == Status {} { return none }
-  Thread { ..thread, open_files: thread.open_files else [], children: thread.children else [] }
+  Thread { ..thread, has_unread_files: false, children: thread.children else [] }
 }
 
 fn was_read(thread: Thread) -> Bool {
-  thread.status != Status {} and thread.open_files is not none and thread.children is not none
+  thread.status != Status {} and not thread.has_unread_files and thread.children is not none
 }
 
 // It's false if there's no telling.
@@ -210,16 +212,20 @@ fn read_program(pid: Pid, id: Pid) -> Text? {
 }
 
 // Leaves out /dev/null and the auditor's standard error, which the service is launched with.
-fn read_open_files(pid: Pid, id: Pid) -> List<Text>? {
-  standard_error = try read_standard_error()
-  names = io.list_names("/proc/{pid}/task/{id}/fd") catch _ { return none }
-  var files = List<Text>()
-  for name in names {
-    target = Links.descriptor(pid, id, try name.to_int()) catch e {
+// Also says whether there may be others, which couldn't be read.
+fn read_open_files(pid: Pid, id: Pid) -> (List<Text>, Bool) {
+  standard_error = read_standard_error() else return ([], true)
+  names = io.list_names("/proc/{pid}/task/{id}/fd") catch _ { return ([], true) }
+  numbers = names.filter_map(name => name.to_int())
+  var files = List<Text>(), has_unread = numbers.size < names.size
+  for number in numbers {
+    target = Links.descriptor(pid, id, number) catch e {
       match e {
-        :missing => continue  // It has been closed since the listing.
-        :unreadable => return none
+        :missing => {}  // It has been closed since the listing.
+        :unreadable => has_unread = true
       }
+
+      continue
     }
 
     if target != "/dev/null".bytes and target != standard_error {
@@ -227,7 +233,7 @@ fn read_open_files(pid: Pid, id: Pid) -> List<Text>? {
     }
   }
 
-  if read_standard_error() == standard_error { files } else { none }
+  if read_standard_error() == standard_error { (files, has_unread) } else { ([], true) }
 }
 
 // Its name changes when a log is rotated, or a terminal hangs up.

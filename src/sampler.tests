@@ -163,7 +163,7 @@ test "reads each thread's own files, apart from those that the auditor supplied"
   add_thread(10, 10)
   add_thread(10, 11)
   Links.targets[2] = "/file-10"
-  expect threads_of(10).filter_map(thread => thread.open_files) == [[], ["/file-11"]]
+  expect threads_of(10).map(thread => thread.open_files) == [[], ["/file-11"]]
 }
 
 test "a process lasts as long as any of its threads" {
@@ -178,15 +178,16 @@ test "a live thread that can't be read stays in the sample" {
   add_thread(10, 10)
   add_thread(10, 11)
   Fs.denied = ["stat", "status", "fd", "children"].map(name => "/proc/10/task/11/{name}")
-  expect threads_of(10)[1] == Thread { id: 11, status: Status {}, open_files: none, children: none }
+  expect threads_of(10)[1]
+    == Thread { id: 11, status: Status {}, open_files: [], has_unread_files: true, children: none }
 }
 
-test "a descriptor that was closed is left out, but one that's unreadable spoils the list" {
+test "a descriptor that was closed is left out, but one that's unreadable raises a doubt" {
   add_thread(10, 10)
   Links.failure = :missing
-  expect threads_of(10)[0].open_files == []
+  expect threads_of(10)[0].open_files == [] and not threads_of(10)[0].has_unread_files
   Links.failure = :unreadable
-  expect threads_of(10)[0].open_files is none
+  expect threads_of(10)[0].has_unread_files
 }
 
 test "a live process that /proc won't show is hidden" {
@@ -358,5 +359,8 @@ test "standard error is left out whenever it's renamed, and nothing else is" {
   add_thread(10, 10)
   io.save("/proc/10/task/10/fd/2", "")
   Links.rotations = [each(0..12), each(0..12)]
-  for _ in 0..3 { expect threads_of(10)[0].open_files == ["/file-10"] }
+  for _ in 0..3 {
+    thread = threads_of(10)[0]
+    expect thread.open_files == ["/file-10"] and not thread.has_unread_files
+  }
 }
