@@ -14,6 +14,8 @@ data FakeLinks {
   exiting: Int? = none,      // This thread exits while its descriptors are being read.
   meanwhile: Event? = none,  // Happens whenever a program is read, which is partway through a look.
   reads: Int = 0,
+  running: Text = "/bin/service",
+  shown: Set<Int> = Set(),    // The descriptors that have been read.
   rotations: List<Int> = [],  // Standard error is renamed after this many descriptors are read.
   descriptor_reads: Int = 0,
   changes: List<(Int, Change)> = [],  // Each happens once this many links have been read.
@@ -21,17 +23,17 @@ data FakeLinks {
 
 type Event = rename | stall | replace_thread | deny
 
-// A thread exits, and another gets its children. Each is given by its process's ID and its own.
-type Change = exit((Int, Int), heir: (Int, Int))
+// A thread is given by its process's ID and its own. The heir gets its children.
+type Change = exit((Int, Int), heir: (Int, Int)) | rename | exec | deny(Int) | close(Int)
 
-fn FakeLinks.make_changes(self) {
-  for (after, change) in @changes {
-    if after == @reads + @descriptor_reads { change.make() }
+fn FakeLinks.make_changes(edit self) {
+  for (after, change) in copy @changes {
+    if after == @reads + @descriptor_reads { @make(change) }
   }
 }
 
-fn Change.make(self) {
-  match self {
+fn FakeLinks.make(edit self, change: Change) {
+  match change {
     :exit((pid, id), (heir_pid, heir_id)) => {
       write_stat(pid, id, "helper", is_zombie: true)
       from = "/proc/{pid}/task/{id}/children"
@@ -39,6 +41,10 @@ fn Change.make(self) {
       Fs.write_file(to, contents(to) + contents(from))
       Fs.write_file(from, "")
     }
+    :rename => write_stat(10, 10, "trusted")
+    :exec => @running = "/bin/other"
+    :deny(number) => @denied = number
+    :close(number) => @closed = number
   }
 }
 
@@ -59,7 +65,7 @@ FakeLinks is Links {
       none => {}
     }
 
-    copy "/bin/service".bytes
+    copy @running.bytes
   }
 
   fn descriptor(edit self, pid: Int, thread: Int, number: Int) -> List<u8> fails LinkError {
@@ -77,6 +83,7 @@ FakeLinks is Links {
       fail LinkError.unreadable
     }
 
+    @shown.add(number)
     copy (@targets.get(number) else "/file-{thread}").bytes
   }
 }
@@ -105,6 +112,8 @@ fn add_thread(pid: Pid, id: Pid, children: Str = "", is_zombie: Bool = false) {
 fn sweep_from(roots: [Pid]) -> Sweep { sweep(roots, [], 0) }
 fn threads_of(pid: Pid) -> List<Thread> { sweep_from([pid]).samples[0].threads }
 
+fn sweep_into(edit audit: Audit) { audit.add_sweep(sweep_from([10])) }
+
 // The least that a thread from `add_thread` needs.
 const tight = Rules { allow_writable_code: true, open_files: ["/file-*"] }
 
@@ -112,7 +121,7 @@ const tight = Rules { allow_writable_code: true, open_files: ["/file-*"] }
 fn outcome_under(rules: Rules) -> (Verdict, List<Text>) {
   roles: Map<Text, Role> = Map.of_pairs([("helper", Role { name: "helper", running: rules })])
   var audit = Audit.new(Policy { grace: 0s, roles }, now() - 10ms)
-  audit.add_sweep(sweep_from([10]))
+  sweep_into(edit audit)
   written = report.of(audit, Moment.epoch(), "")
   findings = written.processes.flat_map(process => process.findings)
   (written.verdict, findings.map(finding => finding.problem))
@@ -372,4 +381,23 @@ test "a violation counts even if its process exits before the look is over" {
   Links.exiting = 20
   (verdict, problems) = outcome_under(tight)
   expect verdict == :failed and problems.has("no_new_privs isn't set")
+}
+
+test "a process fails exactly if its forbidden file was read, whatever cuts across the look" {
+  add_thread(4242, 4242, "10 ")
+  add_thread(10, 10)
+  roles: Map<Text, Role> = Map.of_pairs([
+    ("helper", Role { name: "helper", running: tight }),
+    ("trusted", Role { name: "trusted", running: unrestricted }),
+  ])
+  var audit = Audit.new(Policy { grace: 0s, roles }, now() - 10ms)
+  sweep_into(edit audit)
+
+  io.save("/proc/10/task/10/fd/4", "")
+  Links.targets[4] = "/secret"
+  start = Links.reads + Links.descriptor_reads
+  change = each(Change.exit((10, 10), (4242, 4242)), :rename, :exec, :deny(3))
+  Links.changes = [(start + each(0..7), change), (start + each(0..9), :close(4))]
+  sweep_into(edit audit)
+  expect (audit.verdict() == :failed) == Links.shown.has(4)
 }
