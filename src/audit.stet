@@ -88,6 +88,11 @@ fn add_sample(
   proof still_follows(previous, history, policy, samples_of(sample.id, earlier), sample)
 }
 
+pub fn Audit.is_damning(self, sample: Sample) -> Bool {
+  if @processes.get(sample.id) is some(history) { return history.is_damned_by(@policy, sample) }
+  History.new(sample.taken).is_damned_by(@policy, sample)
+}
+
 pub fn Audit.has_enough_coverage(self) -> Bool {
   claim result == was_watched(@policy, @sweep_ends())
 

@@ -195,6 +195,23 @@ fn sightings(policy: Policy, roles: Set<Text>, stage: Stage, sample: Sample) -> 
   found
 }
 
+// Whether a sample shows a new violation, even if its name and program can't be trusted. Until a
+// process has roles that it can't lose, it could have any one of them.
+pub fn History.is_damned_by(self, policy: Policy, sample: Sample) -> Bool {
+  match @stage {
+    :startup => policy.roles.all((title, _) => @has_new_violation(policy, Set.of([title]), sample))
+    :running => @has_new_violation(policy, @roles, sample)
+  }
+}
+
+fn History.has_new_violation(self, policy: Policy, roles: Set<Text>, sample: Sample) -> Bool {
+  stage = policy.stage_at(sample.taken - sample.id.born)
+  sightings(policy, roles, stage, sample).any(
+    sighting => sighting.problem.is_violation()
+      and not @findings.has(Finding { stage, problem: sighting.problem })
+  )
+}
+
 fn sighting_in(thread: Thread, problem: Problem) -> Sighting {
   Sighting { problem, thread: thread.id, thread_name: thread.status.name }
 }

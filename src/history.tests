@@ -63,6 +63,18 @@ test "a lack of evidence isn't a pass" {
   expect history_of([]).verdict() == :inconclusive
 }
 
+test "a disturbed look is damning only if no name could excuse it, and it shows something new" {
+  no_flag = sample_of([thread_with(loose)], 1s, each("helper", "supervisor"))
+  starting = history_of([sample_of([thread_with(confined)], 100ms)])
+  expect not starting.is_damned_by(two_roles(), no_flag)
+  expect starting.is_damned_by(two_roles(), Sample { ..no_flag, writable_code: ["[heap]"] })
+
+  helper = history_of([sample_of([thread_with(confined)])])
+  expect helper.is_damned_by(two_roles(), no_flag)
+  expect not helper.is_damned_by(two_roles(), sample_of([thread_with(Status {})]))
+  expect not history_of([sample_of([thread_with(loose)])]).is_damned_by(two_roles(), no_flag)
+}
+
 type Name = helper | supervisor | stranger
 data Look { after_ms: u8, name: Name, first: Bool?, others: List<Bool?> }
 
