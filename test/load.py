@@ -2,6 +2,7 @@
 """Audits large services, and busy ones whose threads and children exit as they're being read."""
 import os
 import shutil
+import subprocess
 import unittest
 
 from auditing import HARDENED, audit, build_subject
@@ -20,6 +21,17 @@ class Load(unittest.TestCase):
         self.assertEqual(first["threads"], 2002)
         for finding in first["findings"]:
             self.assertEqual([thread["name"] for thread in finding["threads"]], ["early"])
+
+    def test_threads_do_not_multiply_the_cost_of_descriptors(self):
+        if subprocess.run(["./subject", "try-kcmp"]).returncode != 0:
+            self.skipTest("needs kcmp")
+
+        def sweeps(sockets):
+            steps = f"harden {repeat(sockets, 'socket')} {repeat(200, 'thread [ sleep 9000 ]')}"
+            options = ["--interval", "1ms", "--duration", "2s"]
+            return audit("passed", f"{steps} sleep 9000", options=options)["coverage"]["sweeps"]
+
+        self.assertGreater(sweeps(900), sweeps(1) / 10)
 
     def test_churn_raises_no_false_alarm(self):
         churn = [

@@ -97,6 +97,7 @@ static void *run(void *steps) {
     else if (!strcmp(*step, "socket")) CHECK(socket(AF_UNIX, SOCK_STREAM, 0));
     else if (!strcmp(*step, "pipe")) CHECK(pipe2((int[2]){0}, O_CLOEXEC));
     else if (!strcmp(*step, "own-files")) CHECK(unshare(CLONE_FILES));
+    else if (!strcmp(*step, "try-kcmp")) CHECK(syscall(SYS_kcmp, getpid(), getpid(), 0, 1, 1));
     else if (!strcmp(*step, "undumpable")) CHECK(prctl(PR_SET_DUMPABLE, 0));
     else if (!strcmp(*step, "ignore-term")) signal(SIGTERM, SIG_IGN);
     else if (!strcmp(*step, "report-term")) signal(SIGTERM, say_stopped);
