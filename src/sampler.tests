@@ -14,6 +14,7 @@ data FakeLinks {
   exiting: Int? = none,      // This thread exits while its descriptors are being read.
   meanwhile: Event? = none,  // Happens whenever a program is read, which is partway through a look.
   reads: Int = 0,
+  tables: Map<Int, Int> = Map(),  // A thread here has the descriptors of another.
   running: Text = "/bin/service",
   shown: Set<Int> = Set(),    // The descriptors that have been read.
   rotations: List<Int> = [],  // Standard error is renamed after this many descriptors are read.
@@ -25,6 +26,8 @@ type Event = rename | stall | replace_thread | deny
 
 // A thread is given by its process's ID and its own. The heir gets its children.
 type Change = exit((Int, Int), heir: (Int, Int)) | reap | rename | exec | deny(Int) | close(Int)
+
+fn FakeLinks.table_of(self, thread: Int) -> Int { @tables.get(thread) else thread }
 
 fn FakeLinks.make_changes(edit self) {
   for (after, change) in copy @changes {
@@ -88,7 +91,7 @@ FakeLinks is Links {
     }
 
     @shown.add(number)
-    copy (@targets.get(number) else "/file-{thread}").bytes
+    copy (@targets.get(number) else "/file-{@table_of(thread)}").bytes
   }
 }
 
@@ -407,4 +410,23 @@ test "a process fails exactly if its forbidden file was read, whatever cuts acro
   Links.changes = [(start + each(0..7), change), (start + each(0..9), :close(4))]
   sweep_into(edit audit)
   expect (audit.verdict() == :failed) == Links.shown.has(4)
+}
+
+type TableNumber = Int where 1 <= it <= 3
+
+test "each thread has its own table's files, and a run of threads that share one reads it once" (
+  first: TableNumber,
+  others: List<TableNumber>,
+) {
+  tables = [first] + others
+  for at, number in tables {
+    add_thread(100_000, 100_000 + at)
+    Links.tables[100_000 + at] = number
+  }
+
+  expect threads_of(100_000).map(thread => thread.open_files.join(" "))
+    == tables.map(number => "/file-{number}")
+  var runs = copy tables
+  runs.dedup()
+  expect Links.descriptor.calls.count(call => call.args.number == 3) <= runs.size
 }
