@@ -2,8 +2,10 @@
 #include "stet.h"
 #include <errno.h>
 #include <inttypes.h>
+#include <linux/kcmp.h>
 #include <linux/limits.h>
 #include <stdio.h>
+#include <sys/syscall.h>
 #include <unistd.h>
 
 #define THREAD_FOLDER "/proc/%" PRId64 "/task/%" PRId64
@@ -29,4 +31,8 @@ static StetOutcome links_descriptor(int64_t pid, int64_t thread, int64_t number,
   char path[128];
   snprintf(path, sizeof path, THREAD_FOLDER "/fd/%" PRId64, pid, thread, number);
   return read_link(path, ok);
+}
+
+static bool links_share_descriptors(int64_t thread, int64_t other) {
+  return syscall(SYS_kcmp, thread, other, KCMP_FILES, 0L, 0L) == 0;
 }

@@ -6,4 +6,7 @@ pub type LinkError = missing | unreadable
 pub port Links {
   program(pid: Int, thread: Int) readonly -> List<u8> fails LinkError
   descriptor(pid: Int, thread: Int, number: Int) readonly -> List<u8> fails LinkError
+
+  // Whether two threads have one table of descriptors. It's false if the kernel won't say.
+  share_descriptors(thread: Int, other: Int) readonly -> Bool
 }

@@ -11,6 +11,9 @@ import ./status { Status }
 // What all the threads of a process share.
 data Memory { program: Text?, writable_code: List<Text>? }
 
+// A table of descriptors that was read in full, through this thread.
+data Table { thread: Pid, files: List<Text> }
+
 // A look is cut short if the process leaves its program after some of its threads were read.
 type Look = taken(Sample) | cut_short(Sample) | hidden | gone
 
@@ -176,7 +179,7 @@ fn hidden_or_gone(pid: Pid) -> Look {
 // afterward, since the main thread may exit before the others, and then shows none.
 fn read_threads(pid: Pid, edit children: List<Pid>) -> (List<Thread>, Memory, Bool) {
   var threads = List<Thread>(), listed = Set<Pid>()
-  var glimpsed: List<Text>? = none
+  var latest_table: Table? = none, glimpsed: List<Text>? = none
   for _ in 0..attempts {
     current = list_threads(pid) catch e {
       if Process.is_alive(pid) { fail e }
@@ -190,7 +193,7 @@ fn read_threads(pid: Pid, edit children: List<Pid>) -> (List<Thread>, Memory, Bo
 
     listed.extend(ids)
     for id in ids {
-      if read_thread(pid, id) is some(thread) {
+      if read_thread(pid, id, edit latest_table) is some(thread) {
         children.extend(thread.children else [])
         threads.push(thread)
       } else {
@@ -210,9 +213,9 @@ fn read_threads(pid: Pid, edit children: List<Pid>) -> (List<Thread>, Memory, Bo
 }
 
 // Returns none if the thread had already left. If it leaves partway, what was read still counts.
-fn read_thread(pid: Pid, id: Pid) -> Thread? {
+fn read_thread(pid: Pid, id: Pid, edit latest_table: Table?) -> Thread? {
   if has_left(pid, id) { return none }
-  (open_files, has_unread_files) = read_open_files(pid, id)
+  (open_files, has_unread_files) = find_open_files(pid, id, edit latest_table)
   thread = Thread {
     id,
     status: read_file(pid, id, "status").map(text => status.parse(text)) else Status {},
@@ -265,13 +268,24 @@ fn read_program(pid: Pid, id: Pid) -> Text? {
   Links.program(pid, id).utf8_lossy() catch _ { return none }
 }
 
+// Threads nearly always share one table, which is too slow to read again for each of them.
+fn find_open_files(pid: Pid, id: Pid, edit latest: Table?) -> (List<Text>, Bool) {
+  if latest is some(known) and Links.share_descriptors(known.thread, id) {
+    return (known.files, false)
+  }
+
+  (files, has_unread) = read_open_files(pid, id)
+  if not has_unread { latest = Table { thread: id, files } }
+  (files, has_unread)
+}
+
 // Leaves out /dev/null and the auditor's standard error, which the service is launched with.
 // Also says whether there may be others, which couldn't be read.
 fn read_open_files(pid: Pid, id: Pid) -> (List<Text>, Bool) {
   standard_error = read_standard_error() else return ([], true)
   names = io.list_names("/proc/{pid}/task/{id}/fd") catch _ { return ([], true) }
   numbers = names.filter_map(name => name.to_int())
-  var files = List<Text>(), has_unread = numbers.size < names.size
+  var files = Set<Text>(), has_unread = numbers.size < names.size
   for number in numbers {
     target = Links.descriptor(pid, id, number) catch e {
       match e {
@@ -283,11 +297,11 @@ fn read_open_files(pid: Pid, id: Pid) -> (List<Text>, Bool) {
     }
 
     if target != "/dev/null".bytes and target != standard_error {
-      files.push(proc_text.open_file_name(target))
+      files.add(proc_text.open_file_name(target))
     }
   }
 
-  if read_standard_error() == standard_error { (files, has_unread) } else { ([], true) }
+  if read_standard_error() == standard_error { (files.keys(), has_unread) } else { ([], true) }
 }
 
 // Its name changes when a log is rotated, or a terminal hangs up.

@@ -75,6 +75,10 @@ FakeLinks is Links {
     copy @running.bytes
   }
 
+  fn share_descriptors(self, thread: Int, other: Int) -> Bool {
+    @table_of(thread) == @table_of(other)
+  }
+
   fn descriptor(edit self, pid: Int, thread: Int, number: Int) -> List<u8> fails LinkError {
     @make_changes()
     @descriptor_reads += 1
@@ -429,4 +433,12 @@ test "each thread has its own table's files, and a run of threads that share one
   var runs = copy tables
   runs.dedup()
   expect Links.descriptor.calls.count(call => call.args.number == 3) <= runs.size
+}
+
+test "a thread that exits partway doesn't hide the files of one that shares its table" {
+  add_thread(10, 10)
+  add_thread(10, 11)
+  Links.tables[11] = 10
+  Links.exiting = 10
+  expect threads_of(10)[1].open_files == ["/file-10"]
 }
