@@ -168,7 +168,8 @@ class Audits(unittest.TestCase):
     def test_daemon_that_keeps_forking_is_reported_on_and_stopped(self):
         steps = "fork [ setsid relay 15 say-ready ] sleep 30000"
         report = audit("failed", steps, options=["--duration", "2s"])
-        self.assertEqual(report["processes"][0]["verdict"], "failed")
+        first = max(report["processes"], key=lambda process: process["samples"])
+        self.assertEqual(first["verdict"], "failed")
 
     def test_earlier_child_of_the_auditor_is_left_alone(self):
         wrapper = ["sh", "-c", 'sleep 20 >/dev/null 2>&1 & echo $! >bystander; exec "$@"', "sh"]

@@ -61,8 +61,11 @@ class Load(unittest.TestCase):
     def test_child_is_watched_while_its_parent_execs(self):
         child = "fork [ name subject-child sleep 30000 ]"
         orphan = "fork [ fork [ name subject-orphan sleep 30000 ] ]"
-        steps = f"harden {child} {orphan} {repeat(1000, 'exec ./subject')} sleep 30000"
-        report = audit("passed", steps, options=["--interval", "1ms", "--duration", "1s"])
+
+        # A parent is listed again at the end of a sweep, as the orphans are, once it has a child.
+        prelude = "harden fork [ sleep 30000 ] sleep 500"
+        steps = f"{prelude} {child} {orphan} {repeat(1000, 'exec ./subject')} sleep 30000"
+        report = audit("passed", steps, options=["--interval", "1ms", "--duration", "1500ms"])
 
         # The orphan is younger, and is found without the parent's help.
         samples = {process["name"]: process["samples"] for process in report["processes"]}
