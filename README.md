@@ -66,9 +66,9 @@ A process is held to its `startup` rules for `grace_ms` from its birth, and then
 | `allow_writable_code` | `false` | A mapping may be both writable and executable |
 | `open_files` | `[]` | What may be open: paths, `"socket"`, `"pipe"` or `"anon_inode:*"` |
 
-A sweep is one look at every process. A moment is covered if a sweep ended within `max_gap_ms` after it, and a pass needs `min_coverage_percent`. Both have the defaults shown above. A sweep takes roughly 40 µs for each thread, plus 3 µs for each descriptor in each thread, so a very large service needs a longer gap.
+A sweep is one look at every process. A moment is covered if a sweep ended within `max_gap_ms` after it, and a pass needs `min_coverage_percent`. Both have the defaults shown above. A sweep takes roughly 120 µs for each process, 40 µs for each further thread and 3 µs for each descriptor, so a very large service needs a longer gap. Where the kcmp system call is refused, as in some containers, the descriptors are read again for each thread.
 
-Sampling can miss a thread, a process or a file that comes and goes between two sweeps, and a sweep can miss a process just as it gets a new parent. /proc shows how many filters a thread has, but not what they allow. So this finds a service's mistakes, and doesn't contain a hostile one.
+Sampling can miss a thread, a process or a file that comes and goes between two sweeps, and a sweep can miss a thread or a process while those around it keep exiting. /proc shows how many filters a thread has, but not what they allow. So this finds a service's mistakes, and doesn't contain a hostile one.
 
 ## What's proved
 
@@ -79,7 +79,7 @@ For any policy, and any sweeps in order of time:
 - A process is held to the roles that it matches, or to every role if it matches none. It also keeps those that it had in any sample after its grace period, and has no others.
 - A pattern matches just as described above, and a list of capabilities allows just the bits that a separate table of the kernel's numbers gives.
 - A status field has a value only if the status has exactly one line for it.
-- A sample that has no threads, or lacks its program, mappings, open files, children or a status field, rules out a pass. The fields are Name, Uid, Gid, Groups, the five capability sets, NoNewPrivs, Seccomp and Seccomp_filters.
+- A sample that has no threads, or lacks its program, mappings, children, an open file or a status field, rules out a pass. The fields are Name, Uid, Gid, Groups, the five capability sets, NoNewPrivs, Seccomp and Seccomp_filters.
 - The covered time is exactly the moments that a sweep ended within `max_gap_ms` after, so quick sweeps can't pay for a stall. Its share is rounded down to 0.1%, and no gap is longer than the longest one recorded.
 - The report's verdict is "passed" exactly when a process was sampled, all that were sampled passed, none was hidden, and coverage reached the policy's minimum. No other verdict has exit code 0.
 
@@ -87,6 +87,7 @@ For any policy, and any sweeps in order of time:
 
 The proofs take a sweep's contents and times as given, and stop at the verdict. So these are only tested:
 - Finding every process and thread, reading /proc and the clock, and telling what has exited from what can't be read.
+- Which looks become samples, when an exit, an exec, a rename or a failed read cuts across them.
 - Parsing /proc, including the value in a status line, and that an exec leaves a process's time of birth alone.
 - Which open files are left out as the auditor's own, and how many filters are.
 - Reading the policy, and that the capabilities' names and numbers are the kernel's.
