@@ -98,4 +98,4 @@ That sweeps come in order of time is checked on every sweep, as the program runs
 
 The scripts in test/ audit real processes, and need Python 3.9 and a static C library. test/capabilities.py also needs CAP_SETPCAP and CAP_NET_RAW, and is skipped without them. No script runs a service that changes its user, or a /proc with hidepid.
 
-src/links.c reads the links in /proc. It runs in the auditor's own process, so the proofs depend on its behaving.
+src/links.c reads the links in /proc, and calls kcmp. It runs in the auditor's own process, so the proofs depend on its behaving.

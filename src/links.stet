@@ -1,5 +1,5 @@
-// Reads a thread's links in /proc, which the standard library has no call for. links.c implements
-// this, and takes only numbers, so it can't be pointed at any other path.
+// Reads and compares threads' links in /proc, which the standard library has no calls for. links.c
+// implements this, and takes only numbers, so it can't be pointed at any other path.
 
 pub type LinkError = missing | unreadable
 

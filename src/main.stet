@@ -93,13 +93,7 @@ fn watch(
   loop {
     var next_sweep = sampler.now() + options.interval
     roots = running.roots()
-    sweep = sampler.sweep(
-      roots else [],
-      running.bystanders,
-      inherited_filters,
-      sample => audit.is_damning(sample),
-    )
-    audit.add_sweep(sweep)
+    audit.add_sweep(sampler.sweep(roots else [], running.bystanders, inherited_filters, audit))
     if roots is none { return :service_exited }
     if is_interrupted { return :interrupted }
     if options.duration is some(limit) {

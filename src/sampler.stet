@@ -3,6 +3,7 @@
 // thread that can't be read.
 import io
 import unix { Process }
+import ./audit { Audit }
 import ./links { LinkError, Links }
 import ./proc_text { Stat }
 import ./sample { Pid, ProcessId, Sample, Sweep, Thread }
@@ -41,15 +42,10 @@ pub fn read_own_children() -> List<Pid>? {
 }
 
 // Samples these processes and all their descendants. `bystanders` are the children of the auditor
-// that aren't part of the service. `is_damning` says whether a disturbed look has to be kept.
-pub fn sweep(
-  roots: [Pid],
-  bystanders: [Pid],
-  inherited_filters: u32,
-  is_damning: fn(Sample) -> Bool,
-) -> Sweep {
+// that aren't part of the service. `audit` says whether a disturbed look has to be kept.
+pub fn sweep(roots: [Pid], bystanders: [Pid], inherited_filters: u32, audit: Audit) -> Sweep {
   var outcomes = Map<Pid, Outcome>()
-  var parents = sample_trees(roots, inherited_filters, is_damning, edit outcomes)
+  var parents = sample_trees(roots, inherited_filters, audit, edit outcomes)
 
   // An exiting process's children move up the tree, to a parent that has already been read. So
   // list those again, from the bottom up.
@@ -58,7 +54,7 @@ pub fn sweep(
       .flat_map(pid => find_children(pid))
       .filter(pid => not outcomes.has(pid) and not bystanders.has(pid))
     if missed.is_empty() { break }
-    parents += sample_trees(missed, inherited_filters, is_damning, edit outcomes)
+    parents += sample_trees(missed, inherited_filters, audit, edit outcomes)
   }
 
   var samples = List<Sample>(), hidden = List<Pid>()
@@ -77,14 +73,14 @@ pub fn sweep(
 fn sample_trees(
   roots: [Pid],
   inherited_filters: u32,
-  is_damning: fn(Sample) -> Bool,
+  audit: Audit,
   edit outcomes: Map<Pid, Outcome>,
 ) -> List<Pid> {
   var waiting = copy roots, parents = List<Pid>()
   while waiting.pop() is some(pid) {
     if outcomes.has(pid) { continue }
     var children = List<Pid>()
-    outcomes[pid] = sample_steadily(pid, inherited_filters, is_damning, edit children)
+    outcomes[pid] = sample_steadily(pid, inherited_filters, audit, edit children)
     if not children.is_empty() { parents.push(pid) }
     waiting.append(children)
   }
@@ -104,7 +100,7 @@ fn find_children(pid: Pid) -> List<Pid> {
 fn sample_steadily(
   pid: Pid,
   inherited_filters: u32,
-  is_damning: fn(Sample) -> Bool,
+  audit: Audit,
   edit children: List<Pid>,
 ) -> Outcome {
   var latest = Outcome.hidden
@@ -113,10 +109,10 @@ fn sample_steadily(
     match take_look(pid, inherited_filters, edit children) {
       :taken(sample) => {
         if is_steady(sample, program_before) { return :sampled(sample) }
-        if is_damning(sample) { return :sampled(as_it_began(sample, program_before)) }
+        if audit.is_damning(sample) { return :sampled(as_it_began(sample, program_before)) }
         latest = :sampled(sample)
       }
-      :cut_short(sample) if is_damning(sample) =>
+      :cut_short(sample) if audit.is_damning(sample) =>
         return :sampled(as_it_began(sample, program_before))
       :cut_short(_) | :gone => return :left
       :hidden => latest = :hidden
