@@ -79,6 +79,7 @@ fn stop_orphans(edit bystanders: List<Pid>) {
 
     // The newest comes first, as it may be about to hand over to a child.
     for pid in orphans.reversed() {
+      if pid == 1 { fail error.other("/proc lists init as the auditor's child") }
       if not asked.has(pid) { _ = ProcessControl.signal(pid, :term) }
       if sampler.now() >= deadline { _ = ProcessControl.signal(pid, :kill) }
     }

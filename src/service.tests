@@ -89,3 +89,10 @@ test "warns once if the orphans can't be stopped" {
   running.stop()
   expect Log.lines == ["hardened: some of the service may still be running: {cause}"]
 }
+
+test "init is never signaled" {
+  running = launch_daemon()
+  set_children("1 ")
+  running.stop()
+  expect signals_sent() == [] and Log.lines.size == 1
+}
