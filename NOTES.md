@@ -1,14 +1,7 @@
 # Notes
 
 ## Open questions about the spec
-- **Is the grace period one length, or one for each role?** It's one length for the whole policy. With one for each role, a process could gain time by taking another role's name.
-- **What is "the strictest policy" if no role is stricter than the rest in every respect?** A process of unknown role has to meet the rules of all the roles at once.
-- **Does a process pass if it ends during its grace period?** Only if it met its running rules when it was last seen. Otherwise the audit is inconclusive.
-- **Should a process that exits before it can be sampled raise a doubt?** It doesn't, so an unrestricted child that keeps handing over to a new one, within a millisecond, can go unseen. If it did, no service with very brief children could pass.
-- **May a child take a more trusted role than its parent's?** It may, during its own grace period, and a new name is enough if the role doesn't list a program. Otherwise a child would have to keep its parent's roles.
-- **Do inherited restrictions count for the service?** Seccomp filters that the auditor itself runs under, such as a container's, don't. The others, such as no_new_privs, do, since /proc can't show who set them. The auditor could warn when it has them itself.
-- **Is a file that's mapped twice, once writable and once executable, a violation?** No, a mapping has to be both at once. Counting such pairs would fail the JIT compilers that use them.
-- **Should the service outlive an auditor that's killed?** SIGKILL, SIGQUIT and the other signals that aren't listed below end the auditor with no report. The first process dies with it, but the others may run on. Stopping them all would take a control group or a second process.
+None.
 
 ## Rules that must always hold
 1. A process passes only if every thread that was observed met its policy, every time.
@@ -17,8 +10,18 @@
 4. A status field that's missing, or anything else that couldn't be read, never counts as a pass.
 5. The service passes only if every process that was observed passes, however it's descended from the service.
 6. The report never claims more of the run than was watched, and a run that was hardly watched doesn't pass.
+7. A report never leaves out an inherited restriction that a role demands, and never names one that the service wasn't handed. That covers no_new_privs, the user, the group, the capabilities and the bounding set.
+8. Naming them never changes a verdict.
+9. Whichever of SIGINT, SIGTERM, SIGHUP, SIGQUIT, SIGUSR1 and SIGUSR2 ends an audit, its report is printed and the service is stopped.
 
 ## Other rules
+- The grace period is one length for the whole policy, so a process can't gain time by taking another role's name.
+- A process of unknown role has to meet the rules of all the roles at once.
+- A process that ends during its grace period passes only if it met its running rules when it was last seen. Otherwise the audit is inconclusive.
+- A process that exits before it can be sampled raises no doubt. So an unrestricted child that keeps handing over to a new one, within a millisecond, can go unseen.
+- During its own grace period, a child may take a more trusted role than its parent's. A new name is enough, if the role doesn't list a program.
+- Seccomp filters that the auditor itself runs under earn the service no credit, and are never named as inherited. The other five restrictions count for it, and every report names them.
+- A restriction is named exactly when some role's running rules restrict it, and the auditor meets that role's rule for it at the launch. The role needn't have appeared. One that the auditor can't read in full of itself isn't named.
 - Each child has its own grace period, from its fork. An exec doesn't restart it, and a new thread gets none. The kernel rounds a birth down to 10 ms, so the period can end that much early.
 - A process's name is its main thread's. One that matches several roles is held to them all.
 - After its grace period, a process that changes its name or program is held to its old roles as well as its new ones.
@@ -34,4 +37,6 @@
 - The run lasts until the sweep that finds the service gone, which can be an interval after its exit.
 - If the auditor is suspended, the service runs on, and the stall counts against coverage.
 - The service's exit status is reported, but doesn't affect the verdict.
-- SIGINT, SIGTERM and SIGHUP end the audit, with a report, though SIGHUP is ignored under nohup. What's left of the service then gets SIGTERM, and SIGKILL within a few seconds. That shutdown isn't audited.
+- When an audit ends, what's left of the service gets SIGTERM, and SIGKILL within a few seconds. That shutdown isn't audited.
+- SIGHUP is ignored under nohup.
+- SIGKILL, or any fatal signal but the six above, ends the auditor with no report. The first process dies with it, but the others may run on.
