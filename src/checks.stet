@@ -17,6 +17,9 @@ pub type Problem =
 
 pub type Source = threads | program | mappings | open_files | children
 
+// What a service can get from the auditor, and still be credited with. Reports keep this order.
+pub type Restriction = no_new_privs | user | group | capabilities | bounding_set
+
 // The other problems are gaps in what's known. They rule out a pass, but don't show a fault.
 pub fn Problem.is_violation(self) -> Bool { self is not :missing_field(_) | :unreadable(_) }
 
@@ -63,7 +66,7 @@ spec fn is_filtered(rules: Rules, status: Status, inherited: Int) -> Bool {
       and count >= inherited + rules.min_seccomp_filters)
 }
 
-spec fn is_not_root(ids: List<u32>?) -> Bool { ids is some(known) and not known.has(0) }
+pub spec fn is_not_root(ids: List<u32>?) -> Bool { ids is some(known) and not known.has(0) }
 
 spec fn has_allowed_capabilities(rules: Rules, status: Status) -> Bool {
   is_within(status.inheritable, rules.capabilities)
@@ -73,7 +76,7 @@ spec fn has_allowed_capabilities(rules: Rules, status: Status) -> Bool {
     and is_within(status.bounding, rules.bounding_set)
 }
 
-spec fn is_within(held: Mask?, allowed: [Capability]) -> Bool {
+pub spec fn is_within(held: Mask?, allowed: [Capability]) -> Bool {
   held is some(mask) and allows_all(allowed, mask)
 }
 
@@ -86,11 +89,25 @@ pub fn problems(rules: Rules, sample: Sample, thread: Thread) -> List<Problem> {
 
   new_privs_problems(rules, thread.status)
     + seccomp_problems(rules, thread.status, sample.inherited_filters)
-    + identity_problems(rules, thread.status)
+    + user_problems(rules, thread.status)
+    + group_problems(rules, thread.status)
     + CapabilitySet.all.filter_map(set => capability_problem(rules, thread.status, set))
     + mapping_problems(rules, sample)
     + file_problems(rules, thread)
     + tracking_problems(sample, thread)
+}
+
+// Judges one rule alone. It's false if any field that the rule goes by is missing.
+pub fn meets_rule(rules: Rules, status: Status, restriction: Restriction) -> Bool {
+  match restriction {
+    :no_new_privs => new_privs_problems(rules, status).is_empty()
+    :user => user_problems(rules, status).is_empty()
+    :group => group_problems(rules, status).is_empty()
+    :capabilities => CapabilitySet.all.all(
+      set => set is :bounding or capability_problem(rules, status, set) is none
+    )
+    :bounding_set => capability_problem(rules, status, :bounding) is none
+  }
 }
 
 fn new_privs_problems(rules: Rules, status: Status) -> List<Problem> {
@@ -114,9 +131,12 @@ fn seccomp_problems(rules: Rules, status: Status, inherited_filters: u32) -> Lis
   found
 }
 
-fn identity_problems(rules: Rules, status: Status) -> List<Problem> {
+fn user_problems(rules: Rules, status: Status) -> List<Problem> {
   root_problems("Uid", status.users, rules.allow_root_user, :root_user)
-    + root_problems("Gid", status.groups, rules.allow_root_group, :root_group)
+}
+
+fn group_problems(rules: Rules, status: Status) -> List<Problem> {
+  root_problems("Gid", status.groups, rules.allow_root_group, :root_group)
     + root_problems("Groups", status.extra_groups, rules.allow_root_group, :root_group)
 }
 
