@@ -34,6 +34,16 @@ The audit ends when all the service's processes have exited, after `--duration 3
 | 2 | The audit couldn't be run or reported |
 | 3 | Inconclusive: something couldn't be read, coverage was too low, or a process was last seen before it had restricted itself |
 
+## Inherited restrictions
+
+The service starts with the auditor's own restrictions, and /proc can't show who set them. So in a hardened container, a service can pass without setting them itself, and then run unrestricted somewhere else. They still count, but every report names them, whatever its verdict:
+
+    Note: the service inherited these, so the audit can't show that it sets them: no_new_privs, bounding_set
+
+The names are `no_new_privs`, `user`, `group`, `capabilities` and `bounding_set`. One is listed if some role's `running` rules restrict it, and the auditor already met that role's rule at the launch. A rule restricts unless it's `true` or its list has `"*"`. The JSON report always has the list, as `"inherited"`. Seccomp filters are never listed, since inherited ones earn no credit.
+
+For an audit with no note, run the auditor from an ordinary root shell: as user and group 0, with no_new_privs unset, and with its capabilities and bounding set intact. In a container, that means running as root, without options such as `no-new-privileges` or `--cap-drop`, and with some capability that each role's list leaves out.
+
 ## The policy
 
 ```json

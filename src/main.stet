@@ -59,8 +59,8 @@ fn main() -> u8 {
 }
 
 fn run(options: Options, promised: Policy, signals: sockets.SignalQueue) -> Report {
-  inherited_filters =
-    sampler.read_inherited_filters() else fail error.other("can't read its own state in /proc")
+  own = sampler.read_own_status()
+  inherited_filters = own.filters else fail error.other("can't read its own state in /proc")
   launched = Clock.now()
   var audit = Audit.new(promised, sampler.now())
   var running = service.launch(options.program.setting(), options.arguments.texts())
@@ -71,7 +71,7 @@ fn run(options: Options, promised: Policy, signals: sockets.SignalQueue) -> Repo
 
   summary = describe(ending, running)
   running.stop()
-  report.of(audit, launched, summary)
+  report.of(audit, own, launched, summary)
 }
 
 // Always ends with a sweep, so that coverage is measured up to the end of the run.

@@ -3,9 +3,11 @@ import json { Json }
 import printf
 import ./audit { Audit }
 import ./capabilities
-import ./checks { Problem }
+import ./checks { Problem, Restriction }
 import ./history { Evidence, Finding, History, Verdict }
+import ./inherited { is_inherited }
 import ./policy { Stage }
+import ./status { Status }
 
 pub data Report {
   verdict: Verdict,
@@ -13,6 +15,7 @@ pub data Report {
   ending: Text,
   coverage: CoverageReport,
   doubts: List<Text>,  // What keeps the service from passing, apart from its processes' verdicts.
+  inherited: List<Restriction>,
   processes: List<ProcessReport>,
 }
 
@@ -47,8 +50,15 @@ pub data ThreadReport { id: Int, name: Text? }
 
 pub Report is Json
 
-pub fn of(audit: Audit, launched: Moment, ending: Str) -> Report {
+const inherited_note = "the service inherited these, so the audit can't show that it sets them"
+
+// `own` is the auditor's status at the launch. It has no say in the verdict.
+pub fn of(audit: Audit, own: Status, launched: Moment, ending: Str) -> Report {
   claim (result.verdict == :passed) == audit.deserves_pass()
+  claim result.verdict == audit.verdict()
+  claim every restriction: Restriction {
+    result.inherited.has(restriction) == is_inherited(restriction, audit.policy, own)
+  }
 
   Report {
     verdict: audit.verdict(),
@@ -61,6 +71,7 @@ pub fn of(audit: Audit, launched: Moment, ending: Str) -> Report {
       longest_gap_ms: audit.coverage.longest_gap.ms(),
     },
     doubts: doubts(audit),
+    inherited: inherited.restrictions(audit.policy, own),
     processes: audit.processes.map(
       (id, history) => process_report(id.pid, history, audit.launched)
     ),
@@ -130,6 +141,11 @@ pub fn Report.as_text(self) -> Text {
   for process in @processes { lines += process.lines() + [""] }
   lines.push(@coverage.line())
   lines += @doubts.map(doubt => "Doubt: {doubt}")
+  if not @inherited.is_empty() {
+    names = @inherited.map(restriction => restriction.name).join(", ")
+    lines.push("Note: {inherited_note}: {names}")
+  }
+
   counts = Verdict.all.map(
     verdict => "{@processes.count(process => process.verdict == verdict)} {verdict.name}"
   )

@@ -2,13 +2,13 @@ import ./examples { confined, loose, sample_of, thread_with, two_roles }
 import ./sample { Sample, Sweep }
 import ./status { Status }
 
-fn report_on(samples: [Sample]) -> Report {
+fn report_on(samples: [Sample], own: Status = Status {}) -> Report {
   var audit = Audit.new(two_roles(), 1s)
   for sample in samples {
     audit.add_sweep(Sweep { samples: [sample], ended: sample.taken })
   }
 
-  of(audit, Moment.epoch(), "It ended.")
+  of(audit, own, Moment.epoch(), "It ended.")
 }
 
 test "says what was wrong, in which thread, when, and how much was covered" {
@@ -56,7 +56,7 @@ test "the JSON report has the same facts" {
 test "says why a service didn't pass, when no process is to blame" {
   var audit = Audit.new(two_roles(), 1s)
   audit.add_sweep(Sweep { samples: [], hidden: [11], ended: 1_100_001us })
-  expect of(audit, Moment.epoch(), "It ended.").as_text() == """
+  expect of(audit, Status {}, Moment.epoch(), "It ended.").as_text() == """
     Launched at 1970-01-01T00:00:00.000Z. It ended.
 
     Coverage: 99.9% of 100 ms, in 1 sweep, longest gap 100 ms
@@ -66,6 +66,32 @@ test "says why a service didn't pass, when no process is to blame" {
     Verdict: inconclusive
 
     """
+}
+
+test "the note on what was inherited comes after the doubts, just before the counts" {
+  expect report_on([], Status { no_new_privs: true, bounding: 0 }).as_text().ends_with("""
+    Doubt: coverage is below the policy's 90%
+    Note: the service inherited these, so the audit can't show that it sets them: no_new_privs, bounding_set
+    Processes: 0 passed, 0 failed, 0 inconclusive
+    Verdict: inconclusive
+
+    """)
+}
+
+test "what was inherited is named whatever the verdict, and changes nothing else" {
+  (seen, verdict) = each(
+    (confined, Verdict.passed),
+    (Status { ..confined, users: [0, 0, 0, 0] }, Verdict.failed),
+    (Status { ..confined, ambient: none }, Verdict.inconclusive),
+  )
+  samples = List.filled_by(7, step => sample_of([thread_with(seen)], 100ms * step))
+  (plain, noted) = (report_on(samples), report_on(samples, confined))
+  expect noted.verdict == verdict and Report { ..noted, inherited: [] } == plain
+  expect noted.as_text().contains(": no_new_privs, user, group, capabilities, bounding_set\n")
+  expect json.encode(noted)
+    .contains(`"inherited":["no_new_privs","user","group","capabilities","bounding_set"]`)
+  expect not plain.as_text().contains("Note:")
+  expect plain.as_json().contains(`"inherited": []`)
 }
 
 test describe {

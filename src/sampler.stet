@@ -26,10 +26,10 @@ const attempts = 3
 // Uses the clock that the kernel gives a process's time of birth by.
 pub fn now() -> Duration { Process.read_clock(:since_boot) / 1000 * 1us }
 
-// Counts the seccomp filters that the service gets from the auditor, and so earns no credit for.
-pub fn read_inherited_filters() -> u32? {
+// Shows the filters and other restrictions that the service gets from the auditor.
+pub fn read_own_status() -> Status {
   pid = Process.pid()
-  status.parse(try read_file(pid, pid, "status")).filters
+  read_status(pid, pid)
 }
 
 // Includes those that have exited, until they're reaped.
@@ -214,13 +214,7 @@ fn read_thread(pid: Pid, id: Pid, edit latest_table: Table?) -> Thread? {
   children = read_children(pid, id)  // These come first, since a thread hands them on as it exits.
   if has_left(pid, id) { return none }
   (open_files, has_unread_files) = find_open_files(pid, id, edit latest_table)
-  thread = Thread {
-    id,
-    status: read_file(pid, id, "status").map(text => status.parse(text)) else Status {},
-    open_files,
-    has_unread_files,
-    children,
-  }
+  thread = Thread { id, status: read_status(pid, id), open_files, has_unread_files, children }
 
   if was_read(thread) or not has_left(pid, id) { return thread }
   if thread.status == Status {} { return none }
@@ -250,6 +244,10 @@ fn list_threads(pid: Pid) -> List<Pid> {
 
 fn read_file(pid: Pid, id: Pid, name: Str) -> List<u8>? {
   io.read("/proc/{pid}/task/{id}/{name}") catch _ { return none }
+}
+
+fn read_status(pid: Pid, id: Pid) -> Status {
+  read_file(pid, id, "status").map(text => status.parse(text)) else Status {}
 }
 
 fn read_stat(pid: Pid, id: Pid) -> Stat? { proc_text.parse_stat(try read_file(pid, id, "stat")) }
