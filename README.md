@@ -106,6 +106,6 @@ The proofs take a sweep's contents and times as given, and stop at the verdict. 
 
 That sweeps come in order of time is checked on every sweep, as the program runs.
 
-The scripts in test/ audit real processes, and need Python 3.9 and a static C library. test/capabilities.py also needs CAP_SETPCAP and CAP_NET_RAW, and is skipped without them. No script runs a service that changes its user, or a /proc with hidepid.
+The scripts in test/ audit real processes, and need Python 3.9 and a static C library. test/capabilities.py also needs CAP_SETPCAP and CAP_NET_RAW, and test/inherited.py needs root with CAP_SETPCAP and CAP_SYS_ADMIN. Each is skipped without them. `stet test` gives its scripts no_new_privs, so test/inherited.py only sees a report with no note when it's run by hand. No script runs a service that changes its user, or a /proc with hidepid.
 
 src/links.c reads the links in /proc, and calls kcmp. It runs in the auditor's own process, so the proofs depend on its behaving.

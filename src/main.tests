@@ -16,3 +16,15 @@ test "an audit that can't begin exits with 2, and prints no report" with scenari
     expect outcome.stderr.contains(message)
   })
 }
+
+test "a policy can't say what's inherited, or give a role its own grace period" with scenarios {
+  text = each(
+    `{"grace_ms": 300, "roles": {"helper": {"name": "helper", "running": {}}}, "inherited": ["no_new_privs"]}`,
+    `{"grace_ms": 300, "roles": {"helper": {"name": "helper", "grace_ms": 900, "running": {}}}}`,
+  )
+  scenarios.run(main, autostart: false, files: [("policy.json", text)], () => {
+    outcome = run_command("--policy policy.json /bin/true")
+    expect (outcome.exit_code, outcome.stdout) == (2, "")
+    expect outcome.stderr.contains("can't use the policy")
+  })
+}

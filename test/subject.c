@@ -25,11 +25,18 @@
 #define CHECK(call) ((long)(call) == -1 ? err(90, #call) : (void)0)
 
 // These restrict only the calling thread, and what it starts later.
-static void add_filter(void) {
+static void forbid_new_privs(void) { CHECK(prctl(PR_SET_NO_NEW_PRIVS, 1, 0, 0, 0)); }
+
+// Needs no_new_privs or CAP_SYS_ADMIN.
+static void add_bare_filter(void) {
   struct sock_filter allow = BPF_STMT(BPF_RET | BPF_K, SECCOMP_RET_ALLOW);
   struct sock_fprog filter = {1, &allow};
-  CHECK(prctl(PR_SET_NO_NEW_PRIVS, 1, 0, 0, 0));
   CHECK(syscall(SYS_seccomp, SECCOMP_SET_MODE_FILTER, 0, &filter));
+}
+
+static void add_filter(void) {
+  forbid_new_privs();
+  add_bare_filter();
 }
 
 // Leaves just these capabilities effective, permitted, inheritable and ambient.
@@ -86,6 +93,8 @@ static void *run(void *steps) {
   for (char **step = steps; *step && **step != ']'; step++) {
     if (!strcmp(*step, "harden")) harden();
     else if (!strcmp(*step, "filter")) add_filter();
+    else if (!strcmp(*step, "no-new-privs")) forbid_new_privs();
+    else if (!strcmp(*step, "bare-filter")) add_bare_filter();
     else if (!strcmp(*step, "hold")) hold(atoll(*++step));
     else if (!strcmp(*step, "bound")) bound(atoll(*++step));
     else if (!strcmp(*step, "sleep")) usleep(atoi(*++step) * 1000);
