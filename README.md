@@ -25,7 +25,9 @@ The demo starts a thread before it installs its filter, so the first audit says:
     Processes: 0 passed, 1 failed, 0 inconclusive
     Verdict: failed
 
-The audit ends when all the service's processes have exited, after `--duration 30s`, or at Ctrl-C, and then stops whatever is left. `--interval` sets the time between sweeps (20ms), and `--json` prints the report as JSON. The service's own output goes to standard error.
+The audit ends when all the service's processes have exited, after `--duration 30s`, or at Ctrl-C or Ctrl-\\, and then stops whatever is left. SIGINT, SIGQUIT, SIGTERM, SIGHUP, SIGUSR1 and SIGUSR2 all end it in that way, with a report and the verdict's exit code. SIGKILL, or another fatal signal, gives no report, and still leaves the service's daemons running.
+
+`--interval` sets the time between sweeps (20ms), and `--json` prints the report as JSON. The service's own output goes to standard error.
 
 | Exit code | Meaning |
 |-|-|

@@ -45,7 +45,7 @@ fn main() -> u8 {
   }
 
   outcome = sockets.receive_signals(
-    [:int, :term, :hup],
+    [:int, :term, :hup, :quit, :usr1, :usr2],
     signals => run(options, promised, signals),
   ) catch e {
     return io.report(error_exit_code, "hardened: {e}")

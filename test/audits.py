@@ -11,6 +11,7 @@ from auditing import audit, build_codeless, build_subject, finish, problems, sta
 
 NO_FILTER = "has too few seccomp filters"
 CONFINED_AUDITOR = ["./subject", "harden", "exec"]
+ENDING_SIGNALS = [signal.Signals[f"SIG{name}"] for name in "INT TERM HUP QUIT USR1 USR2".split()]
 
 
 def logging_to(path):
@@ -180,8 +181,7 @@ class Audits(unittest.TestCase):
         self.assertEqual(len(report["processes"]), 1)
 
     def test_interrupt_still_reports(self):
-        signal.signal(signal.SIGHUP, signal.SIG_DFL)  # In case this script runs under nohup.
-        for number in signal.SIGINT, signal.SIGTERM, signal.SIGHUP:
+        for number in ENDING_SIGNALS:
             with self.subTest(number.name):
                 auditor = self.start_ready("harden report-term say-ready sleep 30000")
                 auditor.send_signal(number)
@@ -189,6 +189,27 @@ class Audits(unittest.TestCase):
                 report = finish(auditor, "passed")
                 self.assertEqual(report["ending"], "The audit was interrupted.")
                 self.assert_stopped(report)
+
+    def test_interrupt_stops_a_daemon(self):
+        steps = "harden fork [ setsid sleep 600 say-ready sleep 30000 ] sleep 30000"
+        for number in ENDING_SIGNALS:
+            with self.subTest(number.name):
+                auditor = self.start_ready(steps)
+                auditor.send_signal(number)
+                report = finish(auditor, "passed")
+                self.assertEqual(report["ending"], "The audit was interrupted.")
+                stages = [process["stage"] for process in report["processes"]]
+                self.assertEqual(stages, ["running", "running"])
+                self.assert_stopped(report)
+
+    def test_more_signals_do_not_cut_the_shutdown_short(self):
+        daemon = "fork [ setsid ignore-term sleep 600 say-ready sleep 30000 ]"
+        auditor = self.start_ready(f"report-term {daemon} sleep 30000")
+        auditor.send_signal(signal.SIGQUIT)
+        self.assertEqual(auditor.stderr.readline(), b"stopped\n")
+        for number in ENDING_SIGNALS:
+            auditor.send_signal(number)
+        self.assert_stopped(finish(auditor, "failed"))
 
     def test_exit_status_is_reported_but_not_judged(self):
         report = audit("passed", "harden sleep 600 exit 7")
@@ -213,5 +234,6 @@ class Audits(unittest.TestCase):
             self.assertFalse(Path(f"/proc/{process['pid']}").exists())
 
 
+signal.signal(signal.SIGHUP, signal.SIG_DFL)  # In case this script runs under nohup.
 build_subject()
 unittest.main()
