@@ -39,4 +39,5 @@ None.
 - The service's exit status is reported, but doesn't affect the verdict.
 - When an audit ends, what's left of the service gets SIGTERM, and SIGKILL within a few seconds. That shutdown isn't audited.
 - SIGHUP is ignored under nohup.
+- Further signals don't cut the shutdown short. While the report is being printed, SIGQUIT, SIGUSR1 and SIGUSR2 are ignored, but a fresh SIGINT, SIGTERM or SIGHUP can end an auditor whose reader is stuck.
 - SIGKILL, or any fatal signal but the six above, ends the auditor with no report. The first process dies with it, but the others may run on.

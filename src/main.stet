@@ -3,6 +3,7 @@ import cli
 import error
 import io
 import sockets
+import tasks
 import ./audit { Audit }
 import ./history { Verdict }
 import ./policy { Policy }
@@ -44,6 +45,16 @@ fn main() -> u8 {
     return io.report(error_exit_code, "hardened: can't use the policy: {e}")
   }
 
+  // Once the audit has ended, the runtime drops a prompt repeat of :int, :term or :hup, but a
+  // repeat of these would cost the report or the exit code. So they stay caught until the program
+  // exits.
+  sockets.receive_signals(
+    [:quit, :usr1, :usr2],
+    _ => tasks.quit(audit_and_print(options, promised)),
+  )
+}
+
+fn audit_and_print(options: Options, promised: Policy) -> u8 {
   outcome = sockets.receive_signals(
     [:int, :term, :hup, :quit, :usr1, :usr2],
     signals => run(options, promised, signals),

@@ -211,6 +211,15 @@ class Audits(unittest.TestCase):
             auditor.send_signal(number)
         self.assert_stopped(finish(auditor, "failed"))
 
+    def test_repeated_signal_costs_neither_the_report_nor_the_exit_code(self):
+        for number in signal.SIGQUIT, signal.SIGUSR1, signal.SIGUSR2:
+            with self.subTest(number.name):
+                auditor = self.start_ready("harden say-ready sleep 30000")
+                while auditor.poll() is None:
+                    auditor.send_signal(number)
+                    time.sleep(0.0001)
+                self.assert_stopped(finish(auditor, "passed"))
+
     def test_exit_status_is_reported_but_not_judged(self):
         report = audit("passed", "harden sleep 600 exit 7")
         self.assertIn("The first process exited with 7.", report["ending"])
