@@ -2,6 +2,7 @@
 // `thread [ ... ]` and `fork [ ... ]` take the steps in brackets in a new thread or process.
 #define _GNU_SOURCE
 #include <err.h>
+#include <errno.h>
 #include <fcntl.h>
 #include <linux/capability.h>
 #include <linux/filter.h>
@@ -9,6 +10,7 @@
 #include <pthread.h>
 #include <sched.h>
 #include <signal.h>
+#include <stddef.h>
 #include <stdint.h>
 #include <stdio.h>
 #include <stdlib.h>
@@ -37,6 +39,19 @@ static void add_bare_filter(void) {
 static void add_filter(void) {
   forbid_new_privs();
   add_bare_filter();
+}
+
+// As a container's filter does.
+static void refuse_kcmp(void) {
+  struct sock_filter rules[] = {
+    BPF_STMT(BPF_LD | BPF_W | BPF_ABS, offsetof(struct seccomp_data, nr)),
+    BPF_JUMP(BPF_JMP | BPF_JEQ | BPF_K, SYS_kcmp, 0, 1),
+    BPF_STMT(BPF_RET | BPF_K, SECCOMP_RET_ERRNO | EPERM),
+    BPF_STMT(BPF_RET | BPF_K, SECCOMP_RET_ALLOW),
+  };
+  struct sock_fprog filter = {sizeof rules / sizeof *rules, rules};
+  forbid_new_privs();
+  CHECK(syscall(SYS_seccomp, SECCOMP_SET_MODE_FILTER, 0, &filter));
 }
 
 // Leaves just these capabilities effective, permitted, inheritable and ambient.
@@ -107,6 +122,7 @@ static void *run(void *steps) {
     else if (!strcmp(*step, "pipe")) CHECK(pipe2((int[2]){0}, O_CLOEXEC));
     else if (!strcmp(*step, "own-files")) CHECK(unshare(CLONE_FILES));
     else if (!strcmp(*step, "try-kcmp")) CHECK(syscall(SYS_kcmp, getpid(), getpid(), 0, 1, 1));
+    else if (!strcmp(*step, "refuse-kcmp")) refuse_kcmp();
     else if (!strcmp(*step, "undumpable")) CHECK(prctl(PR_SET_DUMPABLE, 0));
     else if (!strcmp(*step, "ignore-term")) signal(SIGTERM, SIG_IGN);
     else if (!strcmp(*step, "report-term")) signal(SIGTERM, say_stopped);
