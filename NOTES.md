@@ -1,7 +1,7 @@
 # Notes
 
 ## Open questions about the spec
-None.
+- **Should capabilities that the auditor gets from its own file count against the note?** They do, since the rule goes by what the auditor itself holds. But the service doesn't inherit them. So a non-root auditor that was given sys_ptrace by `setcap` would leave out `capabilities`, though its service is handed none, which falls short of rule 7. The other answer is to work out what an exec would leave.
 
 ## Rules that must always hold
 1. A process passes only if every thread that was observed met its policy, every time.

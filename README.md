@@ -94,20 +94,22 @@ For any policy, and any sweeps in order of time:
 - A sample that has no threads, or lacks its program, mappings, children, an open file or a status field, rules out a pass. The fields are Name, Uid, Gid, Groups, the five capability sets, NoNewPrivs, Seccomp and Seccomp_filters.
 - The covered time is exactly the moments that a sweep ended within `max_gap_ms` after, so quick sweeps can't pay for a stall. Its share is rounded down to 0.1%, and no gap is longer than the longest one recorded.
 - The report's verdict is "passed" exactly when a process was sampled, all that were sampled passed, none was hidden, and coverage reached the policy's minimum. No other verdict has exit code 0.
+- Given the auditor's own status, the report lists a restriction as inherited exactly when some role's running rules restrict it, and that status shows in full that the role's rule is met. So if a thread meets a role's running rules with the status that it was handed, each of the five that they restrict is listed. The list has no effect on the verdict.
 
 ## What's only tested
 
-The proofs take a sweep's contents and times as given, and stop at the verdict. So these are only tested:
+The proofs take a sweep's contents and times as given, and stop at the verdict and the list of inherited restrictions. So these are only tested:
 - Finding every process and thread, reading /proc and the clock, and telling what has exited from what can't be read.
 - Which looks become samples, when an exit, an exec, a rename or a failed read cuts across them.
 - Parsing /proc, including the value in a status line, and that an exec leaves a process's time of birth alone.
 - Which open files are left out as the auditor's own, and how many filters are.
+- Reading the auditor's own status before the launch, that the service starts with the same restrictions, and the order of their names.
 - Reading the policy, and that the capabilities' names and numbers are the kernel's.
 - Telling failed from inconclusive, a finding's threads and times, the rest of the report, printing it, and returning the exit code.
 - Starting and stopping the service, signals, and carrying on after the auditor is suspended.
 
 That sweeps come in order of time is checked on every sweep, as the program runs.
 
-The scripts in test/ audit real processes, and need Python 3.9 and a static C library. test/capabilities.py also needs CAP_SETPCAP and CAP_NET_RAW, and test/inherited.py needs root with CAP_SETPCAP and CAP_SYS_ADMIN. Each is skipped without them. `stet test` gives its scripts no_new_privs, so test/inherited.py only sees a report with no note when it's run by hand. No script runs a service that changes its user, or a /proc with hidepid.
+The scripts in test/ audit real processes, and need Python 3.9 and a static C library. test/capabilities.py also needs CAP_SETPCAP and CAP_NET_RAW, and test/inherited.py needs root with CAP_SETPCAP and CAP_SYS_ADMIN. Each is skipped without them. `stet test` gives its scripts no_new_privs, so test/inherited.py only sees a report with no note when it's run by hand. No script changes the user of the service or the auditor, or has a /proc with hidepid.
 
 src/links.c reads the links in /proc, and calls kcmp. It runs in the auditor's own process, so the proofs depend on its behaving.
