@@ -1,7 +1,7 @@
 # Notes
 
 ## Open questions about the spec
-- **Should capabilities that the auditor gets from its own file count against the note?** They do, since the rule goes by what the auditor itself holds. But the service doesn't inherit them. So a non-root auditor that was given sys_ptrace by `setcap` would leave out `capabilities`, though its service is handed none, which falls short of rule 7. The other answer is to work out what an exec would leave.
+None.
 
 ## Rules that must always hold
 1. A process passes only if every thread that was observed met its policy, every time.
@@ -10,9 +10,12 @@
 4. A status field that's missing, or anything else that couldn't be read, never counts as a pass.
 5. The service passes only if every process that was observed passes, however it's descended from the service.
 6. The report never claims more of the run than was watched, and a run that was hardly watched doesn't pass.
-7. A report never leaves out an inherited restriction that a role demands, and never names one that the service wasn't handed. That covers no_new_privs, the user, the group, the capabilities and the bounding set.
+7. A report never leaves out an inherited restriction that a role demands, and never names one that the service wasn't handed. That covers no_new_privs, the user, the group, the capabilities and the bounding set, and assumes an auditor with no file capabilities or set-ID bits.
 8. Naming them never changes a verdict.
 9. Whichever of SIGINT, SIGTERM, SIGHUP, SIGQUIT, SIGUSR1 and SIGUSR2 ends an audit, its report is printed and the service is stopped.
+10. A service never passes with fewer processes seen in a role, or more running in it, than the policy allows.
+11. No process passes in a role that its parent may not start, even if that parent has exited or was never seen.
+12. `min_seen`, `max_running` and `may_start` never excuse anything, and a policy without them is judged by the other rules alone.
 
 ## Other rules
 - The grace period is one length for the whole policy, so a process can't gain time by taking another role's name.
@@ -25,13 +28,17 @@
 - Each child has its own grace period, from its fork. An exec doesn't restart it, and a new thread gets none. The kernel rounds a birth down to 10 ms, so the period can end that much early.
 - A process's name is its main thread's. One that matches several roles is held to them all.
 - After its grace period, a process that changes its name or program is held to its old roles as well as its new ones.
+- A process with several roles counts toward the minimum and the limit of each, and has a violation for each limit that it's over.
+- A sweep counts only the processes that it sampled toward a limit. Their ages go by the kernel's times of birth, so two that were born in the same 10 ms tie.
+- A process's parent is the one that /proc listed it under, in the sweep that first sampled it. That parent counts as seen if any sweep sampled it, even a later one.
+- The first process is the one that the auditor launched, even if it was never sampled. A process that reuses its ID, or a parent's, isn't taken for it.
 - The service runs in a session of its own, with /dev/null as its input. It may always have /dev/null and the auditor's standard error open, under whatever name that has at the time.
 - Children that the auditor had before the launch, such as a shell's `> >(tee report)`, aren't audited or stopped. Any orphans that they leave are.
 - Paths are compared as /proc shows them: with links resolved, and with " (deleted)" after a file that's been removed.
 - A mapping counts as writable and executable only if it's both at once. Two mappings of one file, with one permission each, don't.
 - What's missing or unreadable makes the audit inconclusive, even if the policy wouldn't have restricted it. A violation outranks that.
 - A thread that's exiting, or partway through an exec, isn't observed, but its children are.
-- A look that overlaps the process's exit isn't a sample, and one that overlaps an exec, a rename or a failed read is taken again, up to three times in all, and the last one stands. But any such look stands if it shows a new violation that no name could excuse. That's one of a role that the process has been seen with after its grace period, or until then, of every role.
+- A look that overlaps the process's exit isn't a sample, and one that overlaps an exec, a rename or a failed read is taken again, up to three times in all, and the last one stands. But any such look stands if it shows a new violation that no name could excuse. That's one of the `startup` or `running` rules of a role that the process has been seen with after its grace period, or until then, of every role.
 - A thread that exits while it's being read is judged by its status. Its unread files and children raise no doubt.
 - A finding gives the first and last times that it was seen. It needn't have held all the time between them.
 - The run lasts until the sweep that finds the service gone, which can be an interval after its exit.
