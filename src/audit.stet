@@ -4,6 +4,8 @@ import ./history { History, Verdict, earns_pass, obeys, still_follows }
 import ./policy { Policy }
 import ./sample { Pid, ProcessId, Sample, Sweep }
 
+part headcount
+
 pub type Audit {
   pub readonly policy: Policy,
   pub readonly launched: Duration,
@@ -136,7 +138,8 @@ pub fn Audit.verdict(self) -> Verdict {
   if @processes.any((_, history) => history.verdict() == :failed) { return :failed }
   all_passed =
     not @processes.is_empty() and @processes.all((_, history) => history.verdict() == :passed)
-  if all_passed and @hidden.is_empty() and @has_enough_coverage() { :passed } else { :inconclusive }
+  saw_enough = @hidden.is_empty() and @has_enough_coverage() and @shortfalls().is_empty()
+  if all_passed and saw_enough { :passed } else { :inconclusive }
 }
 
 // Judging the histories is the same as judging the samples that went into them.

@@ -28,3 +28,24 @@ test "a policy can't say what's inherited, or give a role its own grace period" 
     expect outcome.stderr.contains("can't use the policy")
   })
 }
+
+// Each argument is more fields for that role, with a comma after each.
+fn supervised(supervisor: Str, decoder: Str) -> Text {
+  `{"grace_ms": 200, "roles": {"supervisor": {"name": "sup", `
+    + supervisor
+    + `"running": {}}, "decoder": {"name": "dec", `
+    + decoder
+    + `"running": {}}}}`
+}
+
+test "a mistake in a role's fields is refused, and named" with scenarios {
+  (text, named) = each(
+    (supervised("", `"min_seen": 1.5,`), "min_seen"),
+    (supervised("", `"min_seen": -1,`), "min_seen"),
+  )
+  scenarios.run(main, autostart: false, files: [("policy.json", text)], () => {
+    outcome = run_command("--policy policy.json /bin/true")
+    expect (outcome.exit_code, outcome.stdout) == (2, "")
+    expect outcome.stderr.contains("can't use the policy") and outcome.stderr.contains(named)
+  })
+}

@@ -11,6 +11,7 @@ pub type NamePattern = Pattern where it.trim_suffix("*").size <= 15, "can't be o
 
 pub type Span = time.Milliseconds where it >= 0s, "can't be negative"
 pub type Percent = Int where 0 <= it <= 100
+pub type Count = Int where it >= 0, "can't be negative"
 pub type Stage = startup | running
 
 // Every default is the strict choice, so a rule that's left out allows nothing.
@@ -39,6 +40,7 @@ pub const unrestricted = Rules {
 pub data Role {
   name: NamePattern? = none,
   program: Pattern? = none,
+  min_seen: Count = 0,
   startup: Rules = unrestricted,
   running: Rules,
 } where name is not none or program is not none, "needs a name or a program to match"

@@ -85,7 +85,8 @@ fn doubts(audit: Audit) -> List<Text> {
     found.push("coverage is below the policy's {audit.policy.min_coverage_percent}%")
   }
 
-  found
+  found + audit.shortfalls()
+    .map(short => "role {short.title}: {short.seen} seen, {short.needed} needed")
 }
 
 fn process_report(pid: Int, history: History, launched: Duration) -> ProcessReport {

@@ -1,0 +1,47 @@
+import ./examples { loose }
+import ./policy { Policy, Role }
+import ./timelines { Span, decoder, policy_of, process, report_on, supervisor, verdicts }
+
+fn with_minimums() -> Policy {
+  policy_of(Role { ..supervisor, min_seen: 1 }, Role { ..decoder, min_seen: 2 })
+}
+
+test "a minimum is met over the whole audit, by processes in either stage" {
+  first = [process(10, "sup"), process(11, "dec", to: 300ms)]
+  second = process(each(11, 12), "dec", each(400ms, 800ms))
+  expect report_on(with_minimums(), first + [second]).verdict == :passed
+
+  short = report_on(with_minimums(), first)
+  expect short.verdict == :inconclusive and verdicts(short) == [:passed, :passed]
+  expect short.doubts == ["role decoder: 1 seen, 2 needed"]
+}
+
+test "a process counts toward the roles that it's held to at its last sample, unless it's unknown" {
+  (name, to, next_name, doubts) = each(
+    ("sup", 180ms, "dec", "role supervisor: 0 seen, 1 needed"),
+    ("odd", 180ms, "dec", "role supervisor: 0 seen, 1 needed"),
+    ("dec", 180ms, "sup", "role decoder: 1 seen, 2 needed"),
+    ("sup", 200ms, "dec", ""),
+    ("odd", 200ms, "dec", "role supervisor: 0 seen, 1 needed; role decoder: 1 seen, 2 needed"),
+    ("dec", 200ms, "odd", "role supervisor: 0 seen, 1 needed; role decoder: 1 seen, 2 needed"),
+  )
+  early = process(10, name, to: to)
+  written = report_on(with_minimums(), [early, early.renamed(next_name), process(11, "dec")])
+  expect written.doubts.join("; ") == doubts
+  expect (written.verdict == :passed) == doubts.is_empty()
+}
+
+test "shortfalls follow the other doubts, in the policy's order" {
+  expect report_on(Policy { ..with_minimums(), max_gap: 1ms }, []).doubts == [
+    "no process was sampled",
+    "coverage is below the policy's 90%",
+    "role supervisor: 0 seen, 1 needed",
+    "role decoder: 0 seen, 2 needed",
+  ]
+}
+
+test "a violation outranks a shortfall, and a process that fails still counts" {
+  written =
+    report_on(with_minimums(), [process(10, "sup"), Span { ..process(11, "dec"), status: loose }])
+  expect written.verdict == :failed and written.doubts == ["role decoder: 1 seen, 2 needed"]
+}

@@ -1,0 +1,43 @@
+// Audits made-up services, given when each of their processes ran.
+import ./audit { Audit }
+import ./examples { confined, sample_of, thread_with }
+import ./history { Verdict }
+import ./policy { Policy, Role, Rules, unrestricted }
+import ./report { Report }
+import ./sample { Pid, ProcessId, Sample, Sweep }
+import ./status { Status }
+
+// A process has this name in the sweeps from `from` to `to`.
+pub data Span { id: ProcessId, name: Text, from: Duration, to: Duration, status: Status = confined }
+
+pub const supervisor = Role { name: "sup", running: unrestricted }
+pub const decoder = Role { name: "dec", running: Rules {} }
+
+pub fn policy_of(first: Role, second: Role) -> Policy {
+  Policy { grace: 200ms, roles: Map.of_pairs([("supervisor", first), ("decoder", second)]) }
+}
+
+pub fn process(pid: Pid, name: Str, born: Duration = 0s, to: Duration = 800ms) -> Span {
+  Span { id: ProcessId { pid, born }, name, from: born, to }
+}
+
+// The same process, from the next sweep to the end of the audit.
+pub fn Span.renamed(self, name: Str) -> Span { Span { ..self, name, from: @to + 20ms, to: 800ms } }
+
+// Sweeps every 20 ms, for 800 ms.
+pub fn report_on(policy: Policy, spans: [Span]) -> Report {
+  var audit = Audit.new(policy, 0s)
+  for step in 0..=40 {
+    now = step * 20ms
+    samples = spans.filter(span => span.from <= now <= span.to).map(span => span.sample_at(now))
+    audit.add_sweep(Sweep { samples, ended: now })
+  }
+
+  report.of(audit, Status {}, Moment.epoch(), "It ended.")
+}
+
+fn Span.sample_at(self, taken: Duration) -> Sample {
+  Sample { ..sample_of([thread_with(@status, @id.pid)], name: @name), id: @id, taken }
+}
+
+pub fn verdicts(written: Report) -> List<Verdict> { written.processes.map(seen => seen.verdict) }
