@@ -1,7 +1,7 @@
 // All that has been seen of a service, and the verdict on it.
 import ./coverage { Coverage, covered_micros }
-import ./history { History, Verdict, earns_pass, obeys, still_follows }
-import ./policy { Policy }
+import ./history { Evidence, Finding, History, Verdict, earns_pass, obeys, still_follows }
+import ./policy { Count, Policy }
 import ./sample { Pid, ProcessId, Sample, Sweep }
 
 part headcount
@@ -11,6 +11,7 @@ pub type Audit {
   pub readonly launched: Duration,
   pub readonly coverage: Coverage,
   pub readonly processes: Map<ProcessId, History> = Map(),
+  excesses: Map<ProcessId, Map<Finding, Evidence>> = Map(),  // Those that were over a limit.
   pub readonly hidden: Set<Pid> = Set(),
   pub readonly sweeps: ProofOnly<List<Sweep>> = proof_only([]),  // All that it has been given.
 }
@@ -68,6 +69,7 @@ pub fn Audit.add_sweep(edit self, sweep: Sweep) {
     add_sample(edit @processes, @policy, sample, proof_only(earlier + sweep.samples[..at]))
   }
 
+  add_excesses(edit @excesses, @processes, @policy, sweep)
   @hidden.extend(sweep.hidden)
   @coverage.add_sweep(sweep.ended - @launched)
   @sweeps = proof_only(@sweeps + [sweep])
@@ -93,6 +95,20 @@ fn add_sample(
 pub fn Audit.is_damning(self, sample: Sample) -> Bool {
   if @processes.get(sample.id) is some(history) { return history.is_damned_by(@policy, sample) }
   History.new(sample.taken).is_damned_by(@policy, sample)
+}
+
+// What's wrong with a process's place among the others. Its history judges it by itself.
+pub fn Audit.role_findings(self, id: ProcessId) -> Map<Finding, Evidence> {
+  @excesses.get(id) else Map()
+}
+
+pub fn Audit.process_verdict(self, id: ProcessId) -> Verdict {
+  require @processes.has(id)
+
+  by_itself = @processes[id].verdict()
+  findings = @role_findings(id)
+  if findings.is_empty() or by_itself == :failed { return by_itself }
+  if findings.any((finding, _) => finding.problem.is_violation()) { :failed } else { :inconclusive }
 }
 
 pub fn Audit.has_enough_coverage(self) -> Bool {
@@ -135,9 +151,9 @@ pub fn Audit.verdict(self) -> Verdict {
   }
 
   proof histories_decide(@processes, @policy, @samples())
-  if @processes.any((_, history) => history.verdict() == :failed) { return :failed }
+  if @processes.any((id, _) => @process_verdict(id) == :failed) { return :failed }
   all_passed =
-    not @processes.is_empty() and @processes.all((_, history) => history.verdict() == :passed)
+    not @processes.is_empty() and @processes.all((id, _) => @process_verdict(id) == :passed)
   saw_enough = @hidden.is_empty() and @has_enough_coverage() and @shortfalls().is_empty()
   if all_passed and saw_enough { :passed } else { :inconclusive }
 }

@@ -14,6 +14,7 @@ pub type Problem =
   | open_file(Text)
   | missing_field(Text)
   | unreadable(Source)
+  | over_limit(title: Text, limit: Int)
 
 pub type Source = threads | program | mappings | open_files | children
 

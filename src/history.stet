@@ -10,6 +10,10 @@ pub data Finding { stage: Stage, problem: Problem }
 // When a finding was seen, and the names of the threads that had it.
 pub data Evidence { first_seen: Duration, last_seen: Duration, threads: Map<Pid, Text?> }
 
+pub fn Evidence.new(at: Duration) -> Evidence {
+  Evidence { first_seen: at, last_seen: at, threads: Map() }
+}
+
 // A problem in one sample.
 data Sighting { problem: Problem, thread: Pid, thread_name: Text? }
 
@@ -223,8 +227,7 @@ fn add_evidence(
   at: Duration,
 ) {
   finding = Finding { stage, problem: sighting.problem }
-  edit evidence =
-    findings.get_or_insert(finding, Evidence { first_seen: at, last_seen: at, threads: Map() })
+  edit evidence = findings.get_or_insert(finding, Evidence.new(at))
   evidence.last_seen = at
   evidence.threads[sighting.thread] = sighting.thread_name
 }

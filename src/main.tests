@@ -42,6 +42,8 @@ test "a mistake in a role's fields is refused, and named" with scenarios {
   (text, named) = each(
     (supervised("", `"min_seen": 1.5,`), "min_seen"),
     (supervised("", `"min_seen": -1,`), "min_seen"),
+    (supervised(`"max_running": -1,`, ""), "max_running"),
+    (supervised(`"max_running": 0.5,`, ""), "max_running"),
   )
   scenarios.run(main, autostart: false, files: [("policy.json", text)], () => {
     outcome = run_command("--policy policy.json /bin/true")

@@ -41,6 +41,7 @@ pub data Role {
   name: NamePattern? = none,
   program: Pattern? = none,
   min_seen: Count = 0,
+  max_running: Count? = none,
   startup: Rules = unrestricted,
   running: Rules,
 } where name is not none or program is not none, "needs a name or a program to match"

@@ -7,6 +7,7 @@ import ./checks { Problem, Restriction }
 import ./history { Evidence, Finding, History, Verdict }
 import ./inherited { is_inherited }
 import ./policy { Stage }
+import ./sample { ProcessId }
 import ./status { Status }
 
 pub data Report {
@@ -72,9 +73,7 @@ pub fn of(audit: Audit, own: Status, launched: Moment, ending: Str) -> Report {
     },
     doubts: doubts(audit),
     inherited: inherited.restrictions(audit.policy, own),
-    processes: audit.processes.map(
-      (id, history) => process_report(id.pid, history, audit.launched)
-    ),
+    processes: audit.processes.map((id, history) => process_report(audit, id, history)),
   }
 }
 
@@ -89,10 +88,12 @@ fn doubts(audit: Audit) -> List<Text> {
     .map(short => "role {short.title}: {short.seen} seen, {short.needed} needed")
 }
 
-fn process_report(pid: Int, history: History, launched: Duration) -> ProcessReport {
+fn process_report(audit: Audit, id: ProcessId, history: History) -> ProcessReport {
+  launched = audit.launched
+  findings = history.findings.entry_list() + audit.role_findings(id).entry_list()
   ProcessReport {
-    verdict: history.verdict(),
-    pid,
+    verdict: audit.process_verdict(id),
+    pid: id.pid,
     name: history.name,
     program: history.program,
     roles: history.roles.keys(),
@@ -103,9 +104,7 @@ fn process_report(pid: Int, history: History, launched: Duration) -> ProcessRepo
     samples: history.samples,
     first_seen_ms: (history.first_seen - launched).ms(),
     last_seen_ms: (history.last_seen - launched).ms(),
-    findings: history.findings.map(
-      (finding, evidence) => finding_report(finding, evidence, launched)
-    ),
+    findings: findings.map(entry => finding_report(entry.key, entry.value, launched)),
   }
 }
 
@@ -132,6 +131,7 @@ fn describe(problem: Problem) -> Text {
     :open_file(name) => "has {json.quote(name)} open"
     :missing_field(field) => "the status field {field} is missing or malformed"
     :unreadable(source) => "its {source.name.replace("_", " ")} couldn't be read"
+    :over_limit(title, limit) => "is over the limit of {limit} for role {title}"
   }
 }
 
@@ -182,9 +182,10 @@ fn ProcessReport.lines(self) -> List<Text> {
 fn FindingReport.lines(self) -> List<Text> {
   kind = if @is_violation { "violation" } else { "doubt" }
   threads = @threads.map(thread => thread.label()).join(", ")
+  place = if @threads.is_empty() { "" } else { " in thread {threads}" }
   [
     "  {kind} ({@stage.name}): {@problem}",
-    "    seen from {@first_seen_ms} to {@last_seen_ms} ms in thread {threads}",
+    "    seen from {@first_seen_ms} to {@last_seen_ms} ms{place}",
   ]
 }
 

@@ -41,3 +41,12 @@ fn Span.sample_at(self, taken: Duration) -> Sample {
 }
 
 pub fn verdicts(written: Report) -> List<Verdict> { written.processes.map(seen => seen.verdict) }
+
+// Gives a line for each finding of each process.
+pub fn findings(written: Report) -> List<Text> {
+  written.processes.flat_map(seen => seen.findings.map(finding => {
+    kind = if finding.is_violation { "violation" } else { "doubt" }
+    times = "{finding.first_seen_ms}-{finding.last_seen_ms}"
+    "{seen.pid} {kind} {finding.stage.name} {times}: {finding.problem}"
+  }))
+}
