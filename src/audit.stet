@@ -4,7 +4,7 @@ import ./history { Evidence, Finding, History, Verdict, earns_pass, obeys, still
 import ./policy { Count, Policy }
 import ./sample { Pid, ProcessId, Sample, Sweep }
 
-part headcount
+part headcount, lineage
 
 pub type Audit {
   pub readonly policy: Policy,

@@ -43,6 +43,7 @@ pub fn thread_with(status: Status, id: Pid = 10) -> Thread {
 pub fn sample_of(threads: [Thread], age: Duration = 1s, name: Str = "helper") -> Sample {
   Sample {
     id: ProcessId { pid: 10, born: 1s },
+    origin: :launched,
     taken: 1s + age,
     name,
     program: "/bin/service",

@@ -1,7 +1,7 @@
 // Follows one process from sample to sample, and gives its verdict.
 import ./checks { Problem, is_fully_known, meets, problems }
 import ./policy { Policy, Role, Stage }
-import ./sample { Pid, Sample, Thread }
+import ./sample { Origin, Pid, Sample, Thread }
 
 pub type Verdict = passed | failed | inconclusive
 
@@ -21,6 +21,7 @@ pub type History {
   pub readonly first_seen: Duration,
   pub readonly last_seen: Duration,
   pub readonly samples: Int = 0,
+  pub readonly origin: Origin = :orphaned,  // As of the first sample.
   pub readonly threads: Set<Pid> = Set(),
   pub readonly findings: Map<Finding, Evidence> = Map(),
 
@@ -152,6 +153,7 @@ pub fn History.record(edit self, policy: Policy, sample: Sample) {
     == ((old @findings).is_empty() and meets_roles(policy, @roles, @stage, sample))
   @meets_running_rules = sightings(policy, @roles, :running, sample).is_empty()
 
+  if @samples == 0 { @origin = sample.origin }
   @last_seen = sample.taken
   @samples += 1
   for thread in sample.threads { @threads.add(thread.id) }

@@ -104,7 +104,10 @@ fn watch(
   loop {
     var next_sweep = sampler.now() + options.interval
     roots = running.roots()
-    audit.add_sweep(sampler.sweep(roots else [], running.bystanders, inherited_filters, audit))
+    first = running.first_pid()
+    audit.add_sweep(
+      sampler.sweep(roots else [], first, running.bystanders, inherited_filters, audit)
+    )
     if roots is none { return :service_exited }
     if is_interrupted { return :interrupted }
     if options.duration is some(limit) {

@@ -25,6 +25,7 @@ pub data CoverageReport { percent: F64, run_ms: Int, sweeps: Int, longest_gap_ms
 pub data ProcessReport {
   verdict: Verdict,
   pid: Int,
+  parent: Int??,  // JSON has null for some(none), and would leave out a plain none.
   name: Text,
   program: Text?,
   roles: List<Text>,
@@ -94,6 +95,7 @@ fn process_report(audit: Audit, id: ProcessId, history: History) -> ProcessRepor
   ProcessReport {
     verdict: audit.process_verdict(id),
     pid: id.pid,
+    parent: some(audit.parent_of(history)?.pid),
     name: history.name,
     program: history.program,
     roles: history.roles.keys(),

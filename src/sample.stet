@@ -7,6 +7,9 @@ pub type Pid = Int where it > 0
 // A process ID can be reused, so it takes the time of birth as well to name a process.
 pub data ProcessId { pid: Pid, born: Duration }
 
+// Whose child a process was when it was found. The auditor launches the first, and adopts orphans.
+pub type Origin = launched | child_of(ProcessId) | orphaned
+
 pub data Thread {
   id: Pid,
   status: Status,
@@ -17,6 +20,7 @@ pub data Thread {
 
 pub data Sample {
   id: ProcessId,
+  origin: Origin,
   taken: Duration,
   name: Text,
   program: Text?,

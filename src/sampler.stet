@@ -6,8 +6,11 @@ import unix { Process }
 import ./audit { Audit }
 import ./links { LinkError, Links }
 import ./proc_text { Stat }
-import ./sample { Pid, ProcessId, Sample, Sweep, Thread }
+import ./sample { Origin, Pid, ProcessId, Sample, Sweep, Thread }
 import ./status { Status }
+
+// A process that has been listed, and is yet to be sampled.
+data Child { pid: Pid, origin: Origin }
 
 // What all the threads of a process share.
 data Memory { program: Text?, writable_code: List<Text>? }
@@ -41,18 +44,25 @@ pub fn read_own_children() -> List<Pid>? {
   children
 }
 
-// Samples these processes and all their descendants. `bystanders` are the children of the auditor
-// that aren't part of the service. `audit` says whether a disturbed look has to be kept.
-pub fn sweep(roots: [Pid], bystanders: [Pid], inherited_filters: u32, audit: Audit) -> Sweep {
+// Samples these processes and all their descendants. `first` is the one that was launched, until
+// it's reaped. `bystanders` are the children of the auditor that aren't part of the service.
+// `audit` says whether a disturbed look has to be kept.
+pub fn sweep(
+  roots: [Pid],
+  first: Pid?,
+  bystanders: [Pid],
+  inherited_filters: u32,
+  audit: Audit,
+) -> Sweep {
   var outcomes = Map<Pid, Outcome>()
-  var parents = sample_trees(roots, inherited_filters, audit, edit outcomes)
+  var parents = sample_trees(own_children(roots, first), inherited_filters, audit, edit outcomes)
 
   // An exiting process's children move up the tree, to a parent that has already been read. So
   // list those again, from the bottom up.
   for _ in 1..attempts {
-    missed = (parents.reversed() + [Process.pid()])
-      .flat_map(pid => find_children(pid))
-      .filter(pid => not outcomes.has(pid) and not bystanders.has(pid))
+    listed = parents.reversed().flat_map(parent => children_of(parent, find_children(parent.pid)))
+      + own_children(find_children(Process.pid()), first)
+    missed = listed.filter(child => not outcomes.has(child.pid) and not bystanders.has(child.pid))
     if missed.is_empty() { break }
     parents += sample_trees(missed, inherited_filters, audit, edit outcomes)
   }
@@ -69,19 +79,27 @@ pub fn sweep(roots: [Pid], bystanders: [Pid], inherited_filters: u32, audit: Aud
   Sweep { samples, hidden, ended: now() }
 }
 
+fn own_children(pids: [Pid], first: Pid?) -> List<Child> {
+  pids.map(pid => Child { pid, origin: if first == pid { :launched } else { :orphaned } })
+}
+
+fn children_of(parent: ProcessId, pids: [Pid]) -> List<Child> {
+  pids.map(pid => Child { pid, origin: :child_of(parent) })
+}
+
 // Returns the processes that had children.
 fn sample_trees(
-  roots: [Pid],
+  roots: [Child],
   inherited_filters: u32,
   audit: Audit,
   edit outcomes: Map<Pid, Outcome>,
-) -> List<Pid> {
-  var waiting = copy roots, parents = List<Pid>()
-  while waiting.pop() is some(pid) {
+) -> List<ProcessId> {
+  var waiting = copy roots, parents = List<ProcessId>()
+  while waiting.pop() is some(Child { pid, origin }) {
     if outcomes.has(pid) { continue }
-    var children = List<Pid>()
-    outcomes[pid] = sample_steadily(pid, inherited_filters, audit, edit children)
-    if not children.is_empty() { parents.push(pid) }
+    var children = List<Child>()
+    outcomes[pid] = sample_steadily(pid, origin, inherited_filters, audit, edit children)
+    if children.first()?.origin is some(:child_of(parent)) { parents.push(parent) }
     waiting.append(children)
   }
 
@@ -99,14 +117,15 @@ fn find_children(pid: Pid) -> List<Pid> {
 // Whatever the outcome, this adds the children that it finds to `children`.
 fn sample_steadily(
   pid: Pid,
+  origin: Origin,
   inherited_filters: u32,
   audit: Audit,
-  edit children: List<Pid>,
+  edit children: List<Child>,
 ) -> Outcome {
   var latest = Outcome.hidden
   for _ in 0..attempts {
     program_before = find_program(pid)
-    match take_look(pid, inherited_filters, edit children) {
+    match take_look(pid, origin, inherited_filters, edit children) {
       :taken(sample) => {
         if is_steady(sample, program_before) { return :sampled(sample) }
         if audit.is_damning(sample) { return :sampled(as_it_began(sample, program_before)) }
@@ -145,14 +164,16 @@ fn is_whole(sample: Sample) -> Bool {
     and sample.threads.all(thread => was_read(thread))
 }
 
-fn take_look(pid: Pid, inherited_filters: u32, edit children: List<Pid>) -> Look {
+fn take_look(pid: Pid, origin: Origin, inherited_filters: u32, edit children: List<Child>) -> Look {
   // The time comes first, so that what was read during startup is never judged as if it were later.
   taken = now()
   stat = read_stat(pid, pid) else return hidden_or_gone(pid)
-  (threads, memory, is_alive) = read_threads(pid, edit children) catch _ { return :hidden }
+  id = ProcessId { pid, born: stat.born }
+  (threads, memory, is_alive) = read_threads(id, edit children) catch _ { return :hidden }
 
   sample = Sample {
-    id: ProcessId { pid, born: stat.born },
+    id,
+    origin,
     taken,
     name: stat.name,
     program: memory.program,
@@ -177,7 +198,8 @@ fn hidden_or_gone(pid: Pid) -> Look {
 
 // Also says whether any thread has yet to leave. The memory is read through one that's still alive
 // afterward, since the main thread may exit before the others, and then shows none.
-fn read_threads(pid: Pid, edit children: List<Pid>) -> (List<Thread>, Memory, Bool) {
+fn read_threads(process: ProcessId, edit children: List<Child>) -> (List<Thread>, Memory, Bool) {
+  pid = process.pid
   var threads = List<Thread>(), listed = Set<Pid>()
   var latest_table: Table? = none, glimpsed: List<Text>? = none
   for _ in 0..attempts {
@@ -193,10 +215,10 @@ fn read_threads(pid: Pid, edit children: List<Pid>) -> (List<Thread>, Memory, Bo
 
     listed.extend(ids)
     found = ids.filter_map(id => read_thread(pid, id, edit latest_table))
-    children += found.flat_map(thread => thread.children else [])
+    children += children_of(process, found.flat_map(thread => thread.children else []))
 
     // A thread that has left may still have its children, or have passed them to another.
-    if found.size < ids.size { children += find_children(pid) }
+    if found.size < ids.size { children += children_of(process, find_children(pid)) }
     threads.append(found)
 
     for id in ids {

@@ -5,6 +5,7 @@ import ./examples { confined_lines }
 import ./history { Verdict }
 import ./policy { Policy, Role, Rules, unrestricted }
 import ./report
+import ./timelines { child_of }
 
 data FakeLinks {
   targets: Map<Int, Text> = Map(),  // Otherwise, 2 leads to /log.N and the rest to /file-THREAD.
@@ -103,11 +104,11 @@ with Process = FakeProcess.new(),
   Fs, Disk, FileInfo, FileControl = FakeDisk.new(),
   Links = FakeLinks {}
 
-fn write_stat(pid: Int, id: Int, name: Str, is_zombie: Bool = false) {
+fn write_stat(pid: Int, id: Int, name: Str, is_zombie: Bool = false, ticks: Int = 0) {
   flags = if is_zombie { 4 } else { 0 }
   Fs.write_file(
     "/proc/{pid}/task/{id}/stat",
-    "{id} ({name}) S 1 7 7 0 -1 {flags} 0 0 0 0 0 0 0 0 20 0 1 0 0 0 0 0 1 1{" 0".repeat(25)}\n",
+    "{id} ({name}) S 1 7 7 0 -1 {flags} 0 0 0 0 0 0 0 0 20 0 1 0 {ticks} 0 0 0 1 1{" 0".repeat(25)}\n",
   )
 }
 
@@ -120,10 +121,10 @@ fn add_thread(pid: Pid, id: Pid, children: Str = "", is_zombie: Bool = false) {
   Fs.write_file("{folder}/children", children)
 }
 
-fn sweep_from(roots: [Pid]) -> Sweep { sweep(roots, [], 0, audit_under(unrestricted)) }
+fn sweep_from(roots: [Pid]) -> Sweep { sweep(roots, 10, [], 0, audit_under(unrestricted)) }
 fn threads_of(pid: Pid) -> List<Thread> { sweep_from([pid]).samples[0].threads }
 
-fn sweep_into(edit audit: Audit) { audit.add_sweep(sweep([10], [], 0, audit)) }
+fn sweep_into(edit audit: Audit) { audit.add_sweep(sweep([10], 10, [], 0, audit)) }
 
 fn audit_under(rules: Rules) -> Audit {
   roles: Map<Text, Role> = Map.of_pairs([("helper", Role { name: "helper", running: rules })])
@@ -352,7 +353,7 @@ test "only /dev/null and the auditor's own standard error are left out of the op
   }
 
   inherited = read_own_status().filters else panic("the auditor's status was written above")
-  sample = sweep([10], [], inherited, audit_under(unrestricted)).samples[0]
+  sample = sweep([10], 10, [], inherited, audit_under(unrestricted)).samples[0]
   expect sample.threads[0].open_files
     == [name, "/dev/nullb0", "anon_inode:[io_uring]", "/key (deleted)"]
   expect sample.inherited_filters == 1
@@ -479,4 +480,31 @@ test "a violation is blamed on the program that had it, even if it execs before 
   expect written.verdict == :failed
   expect process.findings.map(finding => finding.problem) == [`has "/secret" open`]
   expect process.program == "/bin/service" and process.roles == ["service"]
+}
+
+fn origins(found: Sweep) -> List<(Pid, Origin)> {
+  found.samples.map(sample => (sample.id.pid, sample.origin)).sorted_by(((pid, _)) => pid)
+}
+
+test "a child's parent is the process whose thread has it, and only one process was launched" {
+  add_thread(10, 10)
+  write_stat(10, 10, "helper", ticks: 3)
+  add_thread(10, 11, "20 ", is_zombie: each(false, true))
+  add_thread(20, 20, "30 ")
+  add_thread(30, 30)
+  add_thread(40, 40)
+  add_thread(4242, 4242, "10 40 ")
+  (first, origin) = each<(Pid?, Origin)>((10, :launched), (none, :orphaned))
+  expect origins(sweep([each(10, 40)], first, [], 0, audit_under(unrestricted)))
+    == [(10, origin), (20, child_of(10, 30ms)), (30, child_of(20)), (40, :orphaned)]
+}
+
+test "a child that moves before it's listed is put down to whoever adopted it" {
+  add_thread(4242, 4242, "10 ")
+  add_thread(10, 10, "20 ")
+  add_thread(20, 20, "30 ")
+  add_thread(30, 30)
+  (heir, origin) = each((4242, Origin.orphaned), (10, child_of(10)))
+  Links.changes = [(1, :exit((20, 20), (heir, heir)))]
+  expect origins(sweep_from([10])) == [(10, :launched), (30, origin)]
 }

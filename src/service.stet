@@ -43,6 +43,11 @@ pub fn Service.roots(edit self) -> List<Pid>? {
   if @exit is not none and roots.is_empty() { none } else { roots }
 }
 
+// Returns none once the first process has been reaped, since its ID may then be reused.
+pub fn Service.first_pid(self) -> Pid? {
+  if @exit is none { Pid.of(Exec.pid(@child)) } else { none }
+}
+
 // Nothing is reaped during the listing, so if it's empty, there are no descendants left.
 fn list_roots(edit bystanders: List<Pid>) -> List<Pid> {
   while Exec.reap() is :exited(reaped, _) | :killed(reaped, _) {

@@ -32,6 +32,13 @@ test "the service has ended once only bystanders are left" {
   expect running.roots() is none
 }
 
+test "a process that reuses the first one's ID isn't taken for it" {
+  var running = launch_daemon()
+  expect running.first_pid() == Exec.pid(running.child)
+  _ = running.roots()
+  expect running.exit is not none and running.first_pid() is none
+}
+
 test "a process that reuses a bystander's ID is audited" {
   var running = launch_daemon()
   Exec.orphans.push(Orphan { pid: 5 })

@@ -4,11 +4,18 @@ import ./examples { confined, sample_of, thread_with }
 import ./history { Verdict }
 import ./policy { Policy, Role, Rules, unrestricted }
 import ./report { Report }
-import ./sample { Pid, ProcessId, Sample, Sweep }
+import ./sample { Origin, Pid, ProcessId, Sample, Sweep }
 import ./status { Status }
 
 // A process has this name in the sweeps from `from` to `to`.
-pub data Span { id: ProcessId, name: Text, from: Duration, to: Duration, status: Status = confined }
+pub data Span {
+  id: ProcessId,
+  origin: Origin,
+  name: Text,
+  from: Duration,
+  to: Duration,
+  status: Status = confined,
+}
 
 pub const supervisor = Role { name: "sup", running: unrestricted }
 pub const decoder = Role { name: "dec", running: Rules {} }
@@ -17,9 +24,13 @@ pub fn policy_of(first: Role, second: Role) -> Policy {
   Policy { grace: 200ms, roles: Map.of_pairs([("supervisor", first), ("decoder", second)]) }
 }
 
+// Process 10 is the first, and the others are its children.
 pub fn process(pid: Pid, name: Str, born: Duration = 0s, to: Duration = 800ms) -> Span {
-  Span { id: ProcessId { pid, born }, name, from: born, to }
+  origin: Origin = if pid == 10 { :launched } else { child_of(10) }
+  Span { id: ProcessId { pid, born }, origin, name, from: born, to }
 }
+
+pub fn child_of(pid: Pid, born: Duration = 0s) -> Origin { :child_of(ProcessId { pid, born }) }
 
 // The same process, from the next sweep to the end of the audit.
 pub fn Span.renamed(self, name: Str) -> Span { Span { ..self, name, from: @to + 20ms, to: 800ms } }
@@ -37,7 +48,12 @@ pub fn report_on(policy: Policy, spans: [Span]) -> Report {
 }
 
 fn Span.sample_at(self, taken: Duration) -> Sample {
-  Sample { ..sample_of([thread_with(@status, @id.pid)], name: @name), id: @id, taken }
+  Sample {
+    ..sample_of([thread_with(@status, @id.pid)], name: @name),
+    id: @id,
+    origin: @origin,
+    taken,
+  }
 }
 
 pub fn verdicts(written: Report) -> List<Verdict> { written.processes.map(seen => seen.verdict) }
