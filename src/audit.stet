@@ -1,4 +1,5 @@
 // All that has been seen of a service, and the verdict on it.
+import ./checks { Problem }
 import ./coverage { Coverage, covered_micros }
 import ./history { Evidence, Finding, History, Verdict, earns_pass, obeys, still_follows }
 import ./policy { Count, Policy }
@@ -99,7 +100,18 @@ pub fn Audit.is_damning(self, sample: Sample) -> Bool {
 
 // What's wrong with a process's place among the others. Its history judges it by itself.
 pub fn Audit.role_findings(self, id: ProcessId) -> Map<Finding, Evidence> {
-  @excesses.get(id) else Map()
+  require @processes.has(id)
+
+  var findings = @excesses.get(id) else Map()
+  history = @processes[id]
+  if @parent_problem(history) is some(problem) {
+    findings[Finding { stage: history.stage, problem }] = Evidence {
+      ..Evidence.new(history.first_seen),
+      last_seen: history.last_seen,
+    }
+  }
+
+  findings
 }
 
 pub fn Audit.process_verdict(self, id: ProcessId) -> Verdict {

@@ -1,7 +1,7 @@
 // Compares one thread with one set of rules.
 import ./capabilities { Capability, allows_all, excess }
 import ./policy { Rules, describes, matches }
-import ./sample { Sample, Thread }
+import ./sample { Pid, Sample, Thread }
 import ./status { CapabilitySet, Mask, Status }
 
 pub type Problem =
@@ -15,6 +15,8 @@ pub type Problem =
   | missing_field(Text)
   | unreadable(Source)
   | over_limit(title: Text, limit: Int)
+  | forbidden_start(parent: Pid, are_both_running: Bool)
+  | unseen_parent
 
 pub type Source = threads | program | mappings | open_files | children
 
@@ -22,7 +24,11 @@ pub type Source = threads | program | mappings | open_files | children
 pub type Restriction = no_new_privs | user | group | capabilities | bounding_set
 
 // The other problems are gaps in what's known. They rule out a pass, but don't show a fault.
-pub fn Problem.is_violation(self) -> Bool { self is not :missing_field(_) | :unreadable(_) }
+pub fn Problem.is_violation(self) -> Bool {
+  // A process that was last seen in its grace period may not have taken its name yet.
+  if self is :forbidden_start(_, are_both_running) { return are_both_running }
+  self is not :missing_field(_) | :unreadable(_) | :unseen_parent
+}
 
 // Nothing about the thread is missing. That doesn't depend on the rules.
 pub spec fn is_fully_known(sample: Sample, thread: Thread) -> Bool {

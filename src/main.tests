@@ -44,6 +44,9 @@ test "a mistake in a role's fields is refused, and named" with scenarios {
     (supervised("", `"min_seen": -1,`), "min_seen"),
     (supervised(`"max_running": -1,`, ""), "max_running"),
     (supervised(`"max_running": 0.5,`, ""), "max_running"),
+    (supervised(`"may_start": ["decoder", "encoder"],`, ""), "encoder"),
+    (supervised("", `"may_start": ["sup"],`), "lists sup,"),
+    (supervised("", `"may_start": ["*"],`), "*"),
   )
   scenarios.run(main, autostart: false, files: [("policy.json", text)], () => {
     outcome = run_command("--policy policy.json /bin/true")

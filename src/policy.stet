@@ -1,4 +1,5 @@
 // What a service has promised: the rules for each role, at each stage of a process's life.
+import error
 import json { Json }
 import time
 import ./capabilities { Capability }
@@ -42,6 +43,7 @@ pub data Role {
   program: Pattern? = none,
   min_seen: Count = 0,
   max_running: Count? = none,
+  may_start: List<Text>? = none,  // The roles that its children may have, or none for any.
   startup: Rules = unrestricted,
   running: Rules,
 } where name is not none or program is not none, "needs a name or a program to match"
@@ -59,7 +61,17 @@ pub Policy is Json {
 }
 
 // Rejects unknown fields, so that a misspelled rule isn't ignored.
-pub fn parse(text: [u8]) -> Policy { json.decode_strict<Policy>(text) }
+pub fn parse(text: [u8]) -> Policy {
+  policy = json.decode_strict<Policy>(text)
+  for _, role in policy.roles {
+    titles = role.may_start else continue
+    if titles.first_where(title => not policy.roles.has(title)) is some(missing) {
+      fail error.other("may_start lists {missing}, but no role has that title")
+    }
+  }
+
+  policy
+}
 
 fn is_pattern(text: Str) -> Bool { not text.is_empty() and not text.trim_suffix("*").has('*') }
 
@@ -107,6 +119,11 @@ pub fn Role.rules(self, stage: Stage) -> read Rules {
     :startup => @startup
     :running => @running
   }
+}
+
+pub fn Role.allows_child(self, child_roles: Set<Text>) -> Bool {
+  allowed = @may_start else return true
+  Set.of(allowed).has_all(child_roles)
 }
 
 pub fn Policy.knows(self, name: Str, program: Text?) -> Bool {

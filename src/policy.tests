@@ -63,3 +63,13 @@ test "the grace period ends at its last instant" {
   expect policy.stage_at(499_999us) == :startup
   expect policy.stage_at(500ms) == :running
 }
+
+test "a role may start its own kind, and its counts needn't be within reach" {
+  policy = with_roles(
+    `"supervisor": {"name": "sup", "min_seen": 0, "max_running": 1,`
+      + `"may_start": ["supervisor", "decoder"], "running": {}},`
+      + `"decoder": {"name": "dec", "min_seen": 5, "max_running": 0, "may_start": [], "running": {}}`
+  )
+  expect policy.roles.map((_, role) => (role.min_seen, role.max_running, role.may_start))
+    == [(0, 1, ["supervisor", "decoder"]), (5, 0, [])]
+}

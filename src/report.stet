@@ -134,6 +134,8 @@ fn describe(problem: Problem) -> Text {
     :missing_field(field) => "the status field {field} is missing or malformed"
     :unreadable(source) => "its {source.name.replace("_", " ")} couldn't be read"
     :over_limit(title, limit) => "is over the limit of {limit} for role {title}"
+    :forbidden_start(parent, _) => "was started by process {parent}, which may not start it"
+    :unseen_parent => "its parent wasn't seen"
   }
 }
 
