@@ -1,8 +1,11 @@
 // All that has been seen of a service, and the verdict on it.
 import ./checks { Problem }
 import ./coverage { Coverage, covered_micros }
-import ./history { Evidence, Finding, History, Verdict, earns_pass, obeys, still_follows }
-import ./policy { Count, Policy }
+import ./history {
+  Evidence, Finding, History, Verdict, counts_as_unknown, earns_pass, is_held_to, is_past_grace,
+  obeys, origin_of, still_follows,
+}
+import ./policy { Count, Policy, Role }
 import ./sample { Pid, ProcessId, Sample, Sweep }
 
 part headcount, lineage
@@ -12,7 +15,7 @@ pub type Audit {
   pub readonly launched: Duration,
   pub readonly coverage: Coverage,
   pub readonly processes: Map<ProcessId, History> = Map(),
-  excesses: Map<ProcessId, Map<Finding, Evidence>> = Map(),  // Those that were over a limit.
+  excesses: Excesses = Map(),
   pub readonly hidden: Set<Pid> = Set(),
   pub readonly sweeps: ProofOnly<List<Sweep>> = proof_only([]),  // All that it has been given.
 }
@@ -20,12 +23,16 @@ pub type Audit {
   claim if have_no_findings(@processes) {
     every sample in @samples() { obeys(@policy, sample) }
   }
+  claim are_reportable(@excesses, @processes)
+  claim every id: ProcessId { @excesses.has(id) == was_ever_over(@policy, @sweeps, id) }
+  claim if @excesses.is_empty() { kept_limits(@policy, @sweeps) }
   claim @hidden.is_empty() == every sweep in @sweeps { sweep.hidden.is_empty() }
   claim @coverage.max_gap == @policy.max_gap
   claim @coverage.ends == @sweep_ends()
 
 pub spec fn Audit.sweep_ends(self) -> [Duration] { @sweeps.map(sweep => sweep.ended - @launched) }
-spec fn Audit.samples(self) -> [Sample] { @sweeps.flat_map(sweep => sweep.samples) }
+spec fn Audit.samples(self) -> [Sample] { samples_in(@sweeps) }
+spec fn samples_in(sweeps: [Sweep]) -> [Sample] { sweeps.flat_map(sweep => sweep.samples) }
 
 spec fn samples_of(id: ProcessId, samples: [Sample]) -> [Sample] {
   samples.filter(sample => sample.id == id)
@@ -70,7 +77,7 @@ pub fn Audit.add_sweep(edit self, sweep: Sweep) {
     add_sample(edit @processes, @policy, sample, proof_only(earlier + sweep.samples[..at]))
   }
 
-  add_excesses(edit @excesses, @processes, @policy, sweep)
+  add_excesses(edit @excesses, @processes, @policy, sweep, proof_only(earlier + sweep.samples))
   @hidden.extend(sweep.hidden)
   @coverage.add_sweep(sweep.ended - @launched)
   @sweeps = proof_only(@sweeps + [sweep])
@@ -102,9 +109,12 @@ pub fn Audit.is_damning(self, sample: Sample) -> Bool {
 pub fn Audit.role_findings(self, id: ProcessId) -> Map<Finding, Evidence> {
   require @processes.has(id)
 
+  claim result.is_empty()
+    == (not @excesses.has(id) and was_properly_started(@policy, @samples(), id))
+
   var findings = @excesses.get(id) else Map()
   history = @processes[id]
-  if @parent_problem(history) is some(problem) {
+  if @parent_problem(id) is some(problem) {
     findings[Finding { stage: history.stage, problem }] = Evidence {
       ..Evidence.new(history.first_seen),
       last_seen: history.last_seen,
@@ -114,8 +124,26 @@ pub fn Audit.role_findings(self, id: ProcessId) -> Map<Finding, Evidence> {
   findings
 }
 
+spec fn Audit.process_deserves_pass(self, id: ProcessId) -> Bool {
+  opaque
+  earns_pass(@policy, samples_of(id, @samples()))
+    and not was_ever_over(@policy, @sweeps, id)
+    and was_properly_started(@policy, @samples(), id)
+}
+
 pub fn Audit.process_verdict(self, id: ProcessId) -> Verdict {
   require @processes.has(id)
+
+  claim (result == :passed) == @process_deserves_pass(id)
+
+  // Limits and parents excuse nothing, and only matter if the policy mentions them.
+  claim if result == :passed { @processes[id].verdict() == :passed }
+  claim if @processes[id].verdict() == :failed { result == :failed }
+  claim if (every _, role in @policy.roles {
+    role.max_running is none and role.may_start is none
+  }) {
+    result == @processes[id].verdict()
+  }
 
   by_itself = @processes[id].verdict()
   findings = @role_findings(id)
@@ -140,13 +168,16 @@ spec fn was_watched(policy: Policy, ends: [Duration]) -> Bool {
 // What a pass means, in terms of just the policy and the sweeps.
 pub spec fn Audit.deserves_pass(self) -> Bool {
   not @samples().is_empty()
-    and (every sample in @samples() { earns_pass(@policy, samples_of(sample.id, @samples())) })
+    and (every sample in @samples() { @process_deserves_pass(sample.id) })
+    and @met_minimums()
     and (every sweep in @sweeps { sweep.hidden.is_empty() })
     and was_watched(@policy, @sweep_ends())
 }
 
 pub fn Audit.verdict(self) -> Verdict {
   claim (result == :passed) == @deserves_pass()
+  claim if result == :passed { kept_limits(@policy, @sweeps) }
+  claim if @processes.any((_, history) => history.verdict() == :failed) { result == :failed }
   claim if result == :passed {
     every sample in @samples() { obeys(@policy, sample) }
   }
@@ -162,24 +193,47 @@ pub fn Audit.verdict(self) -> Verdict {
     @coverage.covered.micros() * 100 >= @coverage.length.micros() * @policy.min_coverage_percent
   }
 
-  proof histories_decide(@processes, @policy, @samples())
+  proof has_each_sampled(@processes, @policy, @samples())
   if @processes.any((id, _) => @process_verdict(id) == :failed) { return :failed }
   all_passed =
     not @processes.is_empty() and @processes.all((id, _) => @process_verdict(id) == :passed)
+  prove if all_passed {
+    every id, _ in @processes { not @excesses.has(id) }
+  }
+
+  prove if not @excesses.is_empty() { @processes.has(@excesses.key_at(0)) }
+  prove if all_passed { @excesses.is_empty() }
   saw_enough = @hidden.is_empty() and @has_enough_coverage() and @shortfalls().is_empty()
   if all_passed and saw_enough { :passed } else { :inconclusive }
 }
 
-// Judging the histories is the same as judging the samples that went into them.
-proof fn histories_decide(processes: Map<ProcessId, History>, policy: Policy, samples: [Sample]) {
+// The processes that have histories are just those that were sampled.
+proof fn has_each_sampled(processes: Map<ProcessId, History>, policy: Policy, samples: [Sample]) {
   require are_filed(processes, policy, samples)
 
   claim processes.is_empty() == samples.is_empty()
-  claim (every _, history in processes {
-    history.findings.is_empty() and history.meets_running_rules
-  }) == every sample in samples { earns_pass(policy, samples_of(sample.id, samples)) }
+  claim every sample in samples { processes.has(sample.id) }
+  claim every id, _ in processes {
+    any sample in samples { sample.id == id }
+  }
 
   prove every sample in samples {
     not samples_of(sample.id, samples).is_empty() and processes.has(sample.id)
   }
+}
+
+proof fn facts_of(
+  processes: Map<ProcessId, History>,
+  policy: Policy,
+  samples: [Sample],
+  id: ProcessId,
+) {
+  require are_filed(processes, policy, samples), processes.has(id)
+
+  claim processes[id].origin == origin_of(samples_of(id, samples))
+  claim every title: Text {
+    processes[id].roles.has(title) == is_held_to(policy, samples_of(id, samples), title)
+  }
+
+  prove processes[id].follows(policy, samples_of(id, samples))
 }

@@ -65,14 +65,23 @@ pub spec fn obeys(policy: Policy, sample: Sample) -> Bool {
 }
 
 // In these, `samples` is all the samples of one process, in order.
-spec fn is_held_to(policy: Policy, samples: [Sample], title: Text) -> Bool {
+pub spec fn is_held_to(policy: Policy, samples: [Sample], title: Text) -> Bool {
   latest = samples.last() else return false
   earlier = samples[..samples.size - 1]
   policy.assigns(title, latest.name, latest.program)
     or (is_past_grace(policy, earlier) and is_held_to(policy, earlier, title))
 }
 
-spec fn is_past_grace(policy: Policy, samples: [Sample]) -> Bool {
+pub spec fn counts_as_unknown(policy: Policy, samples: [Sample]) -> Bool {
+  latest = samples.last() else return false
+  earlier = samples[..samples.size - 1]
+  policy.has_no_role_for(latest.name, latest.program)
+    or (is_past_grace(policy, earlier) and counts_as_unknown(policy, earlier))
+}
+
+pub spec fn origin_of(samples: [Sample]) -> Origin { samples.first()?.origin else :orphaned }
+
+pub spec fn is_past_grace(policy: Policy, samples: [Sample]) -> Bool {
   samples.last() is some(latest) and stage_of(policy, latest) == :running
 }
 
@@ -97,6 +106,8 @@ pub spec fn earns_pass(policy: Policy, samples: [Sample]) -> Bool {
 pub spec fn History.follows(self, policy: Policy, samples: [Sample]) -> Bool {
   opaque
   @samples == samples.size
+    and @origin == origin_of(samples)
+    and @is_unknown == counts_as_unknown(policy, samples)
     and (@stage == :running) == is_past_grace(policy, samples)
     and @findings.is_empty() == kept_rules(policy, samples)
     and @meets_running_rules == latest_meets(policy, samples, :running)
@@ -106,6 +117,7 @@ pub spec fn History.follows(self, policy: Policy, samples: [Sample]) -> Bool {
 // This history is `previous` with one more sample. No finding is forgotten, and none is made up.
 pub spec fn History.extends(self, previous: History, policy: Policy, sample: Sample) -> Bool {
   @samples == previous.samples + 1
+    and @origin == (if previous.samples == 0 { sample.origin } else { previous.origin })
     and @stage == stage_of(policy, sample)
     and @findings.is_empty()
       == (previous.findings.is_empty() and meets_roles(policy, @roles, @stage, sample))
@@ -114,7 +126,9 @@ pub spec fn History.extends(self, previous: History, policy: Policy, sample: Sam
 }
 
 spec fn History.has_next_roles(self, previous: History, policy: Policy, sample: Sample) -> Bool {
-  every title: Text {
+  is_unknown = policy.has_no_role_for(sample.name, sample.program)
+    or (previous.stage == :running and previous.is_unknown)
+  @is_unknown == is_unknown and every title: Text {
     @roles.has(title)
       == (policy.assigns(title, sample.name, sample.program)
         or (previous.stage == :running and previous.roles.has(title)))
@@ -233,6 +247,9 @@ fn add_evidence(
   evidence.last_seen = at
   evidence.threads[sighting.thread] = sighting.thread_name
 }
+
+pub fn History.is_running_as(self, title: Text) -> Bool { @stage == :running and @roles.has(title) }
+pub fn History.is_known_as(self, title: Text) -> Bool { not @is_unknown and @roles.has(title) }
 
 pub fn History.verdict(self) -> Verdict {
   claim (result == :passed) == (@findings.is_empty() and @meets_running_rules)

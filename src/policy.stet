@@ -90,6 +90,10 @@ pub spec fn Role.is_for(self, name: Str, program: Text?) -> Bool {
       or (@program is some(wanted) and program is some(path) and describes(wanted, path)))
 }
 
+pub spec fn Role.permits(self, title: Text) -> Bool {
+  @may_start is none or (@may_start is some(allowed) and allowed.has(title))
+}
+
 pub spec fn Policy.has_no_role_for(self, name: Str, program: Text?) -> Bool {
   every _, role in @roles { not role.is_for(name, program) }
 }
@@ -122,6 +126,10 @@ pub fn Role.rules(self, stage: Stage) -> read Rules {
 }
 
 pub fn Role.allows_child(self, child_roles: Set<Text>) -> Bool {
+  claim result == every title: Text {
+    if child_roles.has(title) { @permits(title) }
+  }
+
   allowed = @may_start else return true
   Set.of(allowed).has_all(child_roles)
 }
