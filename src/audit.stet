@@ -222,7 +222,7 @@ proof fn has_each_sampled(processes: Map<ProcessId, History>, policy: Policy, sa
   }
 }
 
-proof fn facts_of(
+proof fn history_matches_samples(
   processes: Map<ProcessId, History>,
   policy: Policy,
   samples: [Sample],
@@ -234,6 +234,4 @@ proof fn facts_of(
   claim every title: Text {
     processes[id].roles.has(title) == is_held_to(policy, samples_of(id, samples), title)
   }
-
-  prove processes[id].follows(policy, samples_of(id, samples))
 }

@@ -183,8 +183,6 @@ fn all_but_oldest(ids: [ProcessId], limit: Count) -> List<ProcessId> {
   by_age = ids.sorted_by(id => (id.born, id.pid))
   prove every id: ProcessId { by_age[limit..].has(id) == is_beyond(limit, ids, id) } by {
     place_by_age(by_age, limit, id)
-    prove by_age.count(other => is_no_younger(other, id))
-      == ids.count(other => is_no_younger(other, id))
   }
 
   by_age[limit..]
@@ -201,10 +199,5 @@ proof fn place_by_age(ids: [ProcessId], limit: Int, id: ProcessId) {
 
   if is_no_younger(ids[limit], id) {
     prove ids[..limit + 1].count(other => is_no_younger(other, id)) == limit + 1
-    prove ids.count(other => is_no_younger(other, id)) > limit
-    prove if ids.has(id) { ids[limit..].has(id) }
-  } else {
-    prove ids[limit..].count(other => is_no_younger(other, id)) == 0
-    prove ids[..limit].count(other => is_no_younger(other, id)) <= limit
   }
 }

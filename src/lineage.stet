@@ -36,7 +36,7 @@ fn Audit.parent_problem(self, id: ProcessId) -> Problem? {
   claim (result is none) == was_properly_started(@policy, @samples(), id)
 
   child = @processes[id]
-  proof facts_of(@processes, @policy, @samples(), id)
+  proof history_matches_samples(@processes, @policy, @samples(), id)
   prove every other: ProcessId {
     @processes.has(other) != samples_of(other, @samples()).is_empty()
   }
@@ -48,7 +48,7 @@ fn Audit.parent_problem(self, id: ProcessId) -> Problem? {
   }
 
   parent = @processes[parent_id]
-  proof facts_of(@processes, @policy, @samples(), parent_id)
+  proof history_matches_samples(@processes, @policy, @samples(), parent_id)
   if parent.roles.all(title => @policy.roles[title].allows_child(child.roles)) { return none }
   :forbidden_start(parent_id.pid, parent.stage == :running and child.stage == :running)
 }
