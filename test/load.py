@@ -48,6 +48,8 @@ class Load(unittest.TestCase):
         for wrapper in [], ["./subject", "harden", "exec"]:
             report = audit("passed", steps, options=["--interval", "100us"], wrapper=wrapper)
             self.assertGreater(len(report["processes"]), 100)
+            first, *children = report["processes"]
+            self.assertEqual({child["parent"] for child in children}, {first["pid"]})
 
     def test_exec_is_not_blamed_for_the_files_that_it_closes(self):
         worker = os.path.abspath(shutil.copy("subject", "worker"))
