@@ -29,6 +29,7 @@ None.
 - A process's name is its main thread's. One that matches several roles is held to them all.
 - After its grace period, a process that changes its name or program is held to its old roles as well as its new ones.
 - A process with several roles counts toward the minimum and the limit of each, and has a violation for each limit that it's over.
+- A count is written without a point or an exponent, so 2.0 is refused. A null `max_running` or `may_start` is the same as leaving it out.
 - A sweep counts only the processes that it sampled toward a limit. Their ages go by the kernel's times of birth, so two that were born in the same 10 ms tie.
 - A process's parent is the one that /proc listed it under, in the sweep that first sampled it. That parent counts as seen if any sweep sampled it, even a later one.
 - The first process is the one that the auditor launched, even if it was never sampled. A process that reuses its ID, or a parent's, isn't taken for it.

@@ -1,6 +1,6 @@
 # Hardened in Every Thread
 
-`hardened` launches a service and checks that it reaches its promised restrictions in every thread and child, and keeps them. It samples each thread's IDs, capabilities, no_new_privs flag, seccomp state and open files, and each process's writable executable mappings. It reports violations, when they were seen, and how much of the run was covered.
+`hardened` launches a service and checks that it reaches its promised restrictions in every thread and child, and keeps them. It samples each thread's IDs, capabilities, no_new_privs flag, seccomp state and open files, and each process's writable executable mappings. It can also check which roles run, how many, and who starts them. It reports violations, when they were seen, and how much of the run was covered.
 
 It needs Linux 5.9 or later with CONFIG_PROC_CHILDREN, and a C compiler to build. Ship the folder hardened.foreign beside it. Run it as root if the service changes its user or makes itself undumpable.
 
@@ -44,6 +44,8 @@ The service starts with the auditor's own restrictions, and /proc can't show who
 
 The names are `no_new_privs`, `user`, `group`, `capabilities` and `bounding_set`. One is listed if some role's `running` rules restrict it, and the auditor already met that role's rule at the launch. A rule restricts unless it's `true` or its list has `"*"`. The JSON report always has the list, as `"inherited"`. Seccomp filters are never listed, since inherited ones earn no credit.
 
+The note assumes an auditor with no file capabilities or set-ID bits. It goes by what the auditor itself holds, and the service may not inherit what those give.
+
 For an audit with no note, run the auditor from an ordinary root shell: as user and group 0, with no_new_privs unset, and with its capabilities and bounding set intact. In a container, that means running as root, without options such as `no-new-privileges` or `--cap-drop`, and with some capability that each role's list leaves out.
 
 ## The policy
@@ -82,24 +84,79 @@ A sweep is one look at every process. A moment is covered if a sweep ended withi
 
 Sampling can miss a thread, a process or a file that comes and goes between two sweeps, and a sweep can miss a thread or a process while those around it keep exiting. /proc shows how many filters a thread has, but not what they allow. So this finds a service's mistakes, and doesn't contain a hostile one.
 
+## Which roles run, how many, and who starts them
+
+This policy is for one trusted supervisor, which has to start at least two confined decoders, and nothing else:
+
+```json
+{
+  "grace_ms": 200,
+  "roles": {
+    "supervisor": {
+      "name": "sup",
+      "min_seen": 1,
+      "max_running": 1,
+      "may_start": ["decoder"],
+      "running": {
+        "allow_new_privs": true,
+        "min_seccomp_filters": 0,
+        "allow_root_user": true,
+        "allow_root_group": true,
+        "capabilities": ["*"],
+        "bounding_set": ["*"],
+        "open_files": ["*"]
+      }
+    },
+    "decoder": {
+      "name": "dec",
+      "min_seen": 2,
+      "may_start": [],
+      "running": { "bounding_set": ["*"], "open_files": ["pipe"] }
+    }
+  }
+}
+```
+
+| Field | Default | Meaning |
+|-|-|-|
+| `min_seen` | `0` | Over the audit, at least this many processes have the role at their last samples, in either stage |
+| `max_running` | No limit | In any one sweep, at most this many have the role and are past their grace periods |
+| `may_start` | Any role | The exact titles of the roles that this role's children may have. `[]` allows none |
+
+A process's roles are those that it's held to, so an unknown process has them all, though it counts toward no minimum. A policy is refused if a count is negative or isn't whole, or if `may_start` lists a title that no role has.
+
+| The report says | When |
+|-|-|
+| `role decoder: 1 seen, 2 needed` | Too few were seen. It's a doubt about the service |
+| `is over the limit of 1 for role supervisor` | Too many ran. The oldest are within the limit, with ties going to the lower process ID, and each of the rest has this violation |
+| `was started by process 3457, which may not start it` | At their last samples, some role of the parent doesn't allow some role of the child. It's a violation if both were past their grace periods, and otherwise a doubt |
+| `its parent wasn't seen` | The process was orphaned before it was sampled, or its parent never was sampled, and not every role may start it. It's a doubt |
+
+A process's parent is the one whose child it was when first sampled, even after that one exits. The first process has none, and is exempt. The JSON report gives each process's `"parent"`, as a process ID or null.
+
+Audit daemons in the foreground, since one that forks into the background is no longer the first process, and may lose its parent before it's sampled. A process that adopts orphans, as a subreaper does, can be taken for their parent. So can one whose child starts a sibling, with CLONE_PARENT.
+
 ## What's proved
 
 For any policy, and any sweeps in order of time:
 - Every sweep is judged, and each sample goes into the history of its own process and no other.
-- A process passes exactly when every thread in every sample met the rules of its roles and stage, and its last sample met its running rules.
+- A process passes exactly when every thread in every sample met the rules of its roles and stage, its last sample met its running rules, it was never over a limit, and its parent may start it. Who is over a limit, and whom a parent may start, are as described above, even if the parent has exited or was never sampled.
 - Whether a process is in its grace period depends only on its age, so no new name restarts it.
 - A process is held to the roles that it matches, or to every role if it matches none. It also keeps those that it had in any sample after its grace period, and has no others.
 - A pattern matches just as described above, and a list of capabilities allows just the bits that a separate table of the kernel's numbers gives.
 - A status field has a value only if the status has exactly one line for it.
 - A sample that has no threads, or lacks its program, mappings, children, an open file or a status field, rules out a pass. The fields are Name, Uid, Gid, Groups, the five capability sets, NoNewPrivs, Seccomp and Seccomp_filters.
 - The covered time is exactly the moments that a sweep ended within `max_gap_ms` after, so quick sweeps can't pay for a stall. Its share is rounded down to 0.1%, and no gap is longer than the longest one recorded.
-- The report's verdict is "passed" exactly when a process was sampled, all that were sampled passed, none was hidden, and coverage reached the policy's minimum. No other verdict has exit code 0.
+- The report's verdict is "passed" exactly when a process was sampled, all that were sampled passed, each role reached its `min_seen`, no process was hidden, and coverage reached the policy's minimum. No other verdict has exit code 0.
+- A service never passes if one sweep sampled more processes running in a role than its `max_running`.
+- `min_seen`, `max_running` and `may_start` excuse nothing: a process that fails its own rules still fails, and so does its service. If no role has the last two, each process's verdict comes from its own samples alone.
 - Given the auditor's own status, the report lists a restriction as inherited exactly when some role's running rules restrict it, and that status shows in full that the role's rule is met. So if a thread meets a role's running rules with the status that it was handed, each of the five that they restrict is listed. The list has no effect on the verdict.
 
 ## What's only tested
 
 The proofs take a sweep's contents and times as given, and stop at the verdict and the list of inherited restrictions. So these are only tested:
 - Finding every process and thread, reading /proc and the clock, and telling what has exited from what can't be read.
+- Finding whose child each process is, and which one is the first.
 - Which looks become samples, when an exit, an exec, a rename or a failed read cuts across them.
 - Parsing /proc, including the value in a status line, and that an exec leaves a process's time of birth alone.
 - Which open files are left out as the auditor's own, and how many filters are.
