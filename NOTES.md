@@ -1,7 +1,7 @@
 # Notes
 
 ## Open questions about the spec
-None.
+- Should a name alone ever earn a longer grace period? A role's `grace_ms` would let a process gain time by taking a slower role's name, which rule 2 forbids, so for now it can't. A rename can come before the first sample, so the only name that's trusted is that of the program's file. The cost is that a script, or a program run through a link of another name, looks renamed too, and may get less than its role's period. A role that matches by `program` alone avoids that.
 
 ## Rules that must always hold
 1. A process passes only if every thread that was observed met its policy, every time.
@@ -16,9 +16,13 @@ None.
 10. A service never passes with fewer processes seen in a role, or more running in it, than the policy allows.
 11. No process passes in a role that its parent may not start, even if that parent has exited or was never seen.
 12. `min_seen`, `max_running` and `may_start` never excuse anything, and a policy without them is judged by the other rules alone.
+13. No process passes that was seen breaking its running rules after its own grace period.
+14. If no role has its own `grace_ms`, every process has the policy's, whatever its names and programs.
 
 ## Other rules
-- The grace period is one length for the whole policy, so a process can't gain time by taking another role's name.
+- A process has the shortest of its roles' grace periods, and no longer than it would have under the name of its program's file. A role's null `grace_ms` is the same as leaving it out.
+- That period can shrink at any sample. It only grows when the process shows a new program, and was still in its grace period at the sample before. A program that can't be read isn't a new one.
+- Each sample is judged by the period that the process had then, so a later change neither excuses nor condemns it.
 - A process of unknown role has to meet the rules of all the roles at once.
 - A process that ends during its grace period passes only if it met its running rules when it was last seen. Otherwise the audit is inconclusive.
 - A process that exits before it can be sampled raises no doubt. So an unrestricted child that keeps handing over to a new one, within a millisecond, can go unseen.
@@ -39,7 +43,7 @@ None.
 - A mapping counts as writable and executable only if it's both at once. Two mappings of one file, with one permission each, don't.
 - What's missing or unreadable makes the audit inconclusive, even if the policy wouldn't have restricted it. A violation outranks that.
 - A thread that's exiting, or partway through an exec, isn't observed, but its children are.
-- A look that overlaps the process's exit isn't a sample, and one that overlaps an exec, a rename or a failed read is taken again, up to three times in all, and the last one stands. But any such look stands if it shows a new violation that no name could excuse. That's one of the `startup` or `running` rules of a role that the process has been seen with after its grace period, or until then, of every role.
+- A look that overlaps the process's exit isn't a sample, and one that overlaps an exec, a rename or a failed read is taken again, up to three times in all, and the last one stands. But any such look stands if it shows a new violation that no name could excuse. That's one of the `startup` or `running` rules of a role that the process has been seen with after its grace period, or until then, of every role, each at the stage that its own period gives.
 - A thread that exits while it's being read is judged by its status. Its unread files and children raise no doubt.
 - A finding gives the first and last times that it was seen. It needn't have held all the time between them.
 - The run lasts until the sweep that finds the service gone, which can be an interval after its exit.
