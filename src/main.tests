@@ -17,15 +17,26 @@ test "an audit that can't begin exits with 2, and prints no report" with scenari
   })
 }
 
-test "a policy can't say what's inherited, or give a role its own grace period" with scenarios {
-  text = each(
-    `{"grace_ms": 300, "roles": {"helper": {"name": "helper", "running": {}}}, "inherited": ["no_new_privs"]}`,
-    `{"grace_ms": 300, "roles": {"helper": {"name": "helper", "grace_ms": 900, "running": {}}}}`,
-  )
+test "a policy can't say what's inherited" with scenarios {
+  text = `{"grace_ms": 300, "roles": {"helper": {"name": "helper", "running": {}}}, "inherited": ["no_new_privs"]}`
   scenarios.run(main, autostart: false, files: [("policy.json", text)], () => {
     outcome = run_command("--policy policy.json /bin/true")
     expect (outcome.exit_code, outcome.stdout) == (2, "")
     expect outcome.stderr.contains("can't use the policy")
+  })
+}
+
+test "a role's period has to be a length of time, and doesn't stand in for the policy's"
+    with scenarios {
+  text = each(
+    `{"grace_ms": 600, "roles": {"indexer": {"program": "/srv/indexer", "grace_ms": 1500, "running": {}}, "decoder": {"program": "/srv/decoder", "grace_ms": -1, "running": {}}}}`,
+    `{"grace_ms": 600, "roles": {"indexer": {"program": "/srv/indexer", "grace_ms": "2s", "running": {}}}}`,
+    `{"roles": {"indexer": {"program": "/srv/indexer", "grace_ms": 1500, "running": {}}, "decoder": {"program": "/srv/decoder", "grace_ms": 200, "running": {}}}}`,
+  )
+  scenarios.run(main, autostart: false, files: [("policy.json", text)], () => {
+    outcome = run_command("--policy policy.json /bin/true")
+    expect (outcome.exit_code, outcome.stdout) == (2, "")
+    expect outcome.stderr.contains("can't use the policy") and outcome.stderr.contains("grace_ms")
   })
 }
 

@@ -41,6 +41,7 @@ pub const unrestricted = Rules {
 pub data Role {
   name: NamePattern? = none,
   program: Pattern? = none,
+  grace: Span? = none,  // In place of the policy's.
   min_seen: Count = 0,
   max_running: Count? = none,
   may_start: List<Text>? = none,  // The roles that its children may have, or none for any.
@@ -54,6 +55,8 @@ pub data Policy {
   min_coverage_percent: Percent = 90,
   roles: Map<Text, Role>,
 } where not roles.is_empty(), "needs at least one role"
+
+pub Role is Json { grace as "grace_ms" }
 
 pub Policy is Json {
   grace as "grace_ms"
@@ -101,6 +104,19 @@ pub spec fn Policy.has_no_role_for(self, name: Str, program: Text?) -> Bool {
 pub spec fn Policy.assigns(self, title: Str, name: Str, program: Text?) -> Bool {
   @roles.get(title) is some(role)
     and (role.is_for(name, program) or @has_no_role_for(name, program))
+}
+
+pub spec fn Policy.period_of(self, role: Role) -> Duration { role.grace else @grace }
+
+pub spec fn Policy.has_period(self, period: Duration) -> Bool {
+  any _, role in @roles { @period_of(role) == period }
+}
+
+// Whether the period of any role that goes with this name and program is over at this age.
+pub spec fn Policy.has_run_out(self, name: Str, program: Text?, age: Duration) -> Bool {
+  any _, role in @roles {
+    (role.is_for(name, program) or @has_no_role_for(name, program)) and age >= @period_of(role)
+  }
 }
 
 pub fn matches(pattern: Str, text: Str) -> Bool {
@@ -151,6 +167,25 @@ pub fn Policy.roles_for(self, name: Str, program: Text?) -> Set<Text> {
   titles
 }
 
-pub fn Policy.stage_at(self, age: Duration) -> Stage {
-  if age < @grace { :startup } else { :running }
+// Returns the shortest period among the roles that go with this name and program.
+pub fn Policy.grace_for(self, name: Str, program: Text?) -> Duration {
+  claim every age: Duration { (age >= result) == @has_run_out(name, program, age) }
+  claim @has_period(result)
+
+  is_unknown = not @knows(name, program)
+  var shortest: Duration? = none
+  for _, role in @roles {
+    if is_unknown or role.fits(name, program) {
+      period = @role_grace(role)
+      shortest = min(shortest else period, period)
+    }
+  }
+
+  shortest else panic("a policy has at least one role")
+}
+
+pub fn Policy.role_grace(self, role: Role) -> Duration { role.grace else @grace }
+
+pub fn stage_at(age: Duration, grace: Duration) -> Stage {
+  if age < grace { :startup } else { :running }
 }

@@ -60,8 +60,37 @@ test "a process gets the roles that it fits, or else all of them" {
 
 test "the grace period ends at its last instant" {
   policy = with_roles(`"a": {"name": "a", "running": {}}`)
-  expect policy.stage_at(499_999us) == :startup
-  expect policy.stage_at(500ms) == :running
+  expect stage_at(499_999us, policy.grace_for("a", none)) == :startup
+  expect stage_at(500ms, policy.grace_for("a", none)) == :running
+}
+
+test "a process gets the shortest period of its roles, which is the policy's unless they say" {
+  policy = with_roles(
+    [
+      `"slow": {"program": "/bin/slow", "grace_ms": 1500, "running": {}}`,
+      `"instant": {"name": "instant", "grace_ms": 0, "running": {}}`,
+      `"null": {"name": "null", "grace_ms": null, "running": {}}`,
+      `"plain": {"name": "plain", "running": {}}`,
+    ].join(",")
+  )
+  expect policy.grace_for("slow", "/bin/slow") == 1500ms
+  expect policy.grace_for(each("null", "plain"), each("/bin/other", "/bin/slow")) == 500ms
+  expect policy.grace_for(each("instant", "stranger"), "/bin/other") == 0s
+
+  // The policy's period doesn't count if no role uses it.
+  expect with_roles(`"a": {"name": "a", "grace_ms": 900, "running": {}}`).grace_for("b", none)
+    == 900ms
+}
+
+test "a role's period takes the same numbers as the policy's" {
+  value = each("0", "-0", "1.5", "2e3", "1e30", "1e999", "-1", "-0.5", `"2s"`, `"5"`, "true", "[]")
+  shared = `{"grace_ms": ` + value + `, "roles": {"a": {"name": "a", "running": {}}}}`
+  own = `"a": {"name": "a", "grace_ms": ` + value + `, "running": {}}`
+  if refusal(shared) == "accepted" {
+    expect with_roles(own).grace_for("a", none) == parse(shared).grace
+  } else {
+    expect refusal(`{"grace_ms": 0, "roles": {` + own + "}}").contains("grace_ms")
+  }
 }
 
 test "a role may start its own kind, and its counts needn't be within reach" {
