@@ -1,6 +1,6 @@
 // Follows one process from sample to sample, and gives its verdict.
 import ./checks { Problem, is_fully_known, meets, problems }
-import ./policy { Policy, Role, Stage, stage_at }
+import ./policy { Policy, Role, Stage, name_at_exec, stage_at }
 import ./sample { Origin, Pid, Sample, Thread }
 
 pub type Verdict = passed | failed | inconclusive
@@ -53,6 +53,11 @@ spec fn meets_roles(policy: Policy, roles: Set<Text>, stage: Stage, sample: Samp
 
 spec fn age_at(sample: Sample) -> Duration { sample.taken - sample.id.born }
 
+// Whether its period would be over at this age, under the name of its program's file.
+spec fn program_has_run_out(policy: Policy, sample: Sample, age: Duration) -> Bool {
+  sample.program is some(path) and policy.has_run_out(name_at_exec(path), sample.program, age)
+}
+
 // The least that a pass says of each sample, whatever came before it. What came before can only
 // bring the running rules forward, and no further than the policy's shortest period.
 pub spec fn obeys(policy: Policy, sample: Sample) -> Bool {
@@ -82,7 +87,11 @@ spec fn is_out_of_time(policy: Policy, samples: [Sample], age: Duration) -> Bool
       and latest.program != previous.program
       and not is_out_of_time(policy, earlier, age_at(previous)))
   policy.has_run_out(latest.name, latest.program, age)
-    or (not starts_afresh and is_out_of_time(policy, earlier, age))
+    or if starts_afresh {
+      program_has_run_out(policy, latest, age)
+    } else {
+      is_out_of_time(policy, earlier, age)
+    }
 }
 
 pub spec fn is_held_to(policy: Policy, samples: [Sample], title: Text) -> Bool {
@@ -167,7 +176,11 @@ spec fn History.has_next_grace(self, previous: History, policy: Policy, sample: 
     and every age: Duration {
       (age >= @grace)
         == (policy.has_run_out(sample.name, sample.program, age)
-          or (not starts_afresh and age >= previous.grace))
+          or if starts_afresh {
+            program_has_run_out(policy, sample, age)
+          } else {
+            age >= previous.grace
+          })
     }
 }
 
@@ -254,8 +267,12 @@ fn History.identify(edit self, policy: Policy, sample: Sample) {
 fn History.next_grace(self, policy: Policy, sample: Sample) -> Duration {
   by_roles = policy.grace_for(sample.name, sample.program)
   is_new_program = sample.program is not none and sample.program != @program
-  if @samples == 0 or (is_new_program and @stage is :startup) { return by_roles }
-  min(by_roles, @grace)
+  starts_afresh = @samples == 0 or (is_new_program and @stage is :startup)
+  if not starts_afresh { return min(by_roles, @grace) }
+
+  // It may have renamed itself already, since a service often does that first.
+  program = sample.program else return by_roles
+  min(by_roles, policy.grace_for(name_at_exec(program), sample.program))
 }
 
 fn sightings(policy: Policy, roles: Set<Text>, stage: Stage, sample: Sample) -> List<Sighting> {

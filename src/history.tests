@@ -107,6 +107,19 @@ test "a new name can shorten a period, but can't lengthen one" {
   expect history_of([running_file("quick", 0s), slowed], slow_and_quick()).verdict() == :failed
 }
 
+test "a name that was taken before it could be seen gains no time either" {
+  renamed = Sample { ..running_file(each("quick", "stranger"), 300ms), name: "slow" }
+  expect period_after([renamed]) == (200ms, :running)
+  expect period_after([running_file("slow", 0s), renamed]) == (200ms, :running)
+  expect period_after([running_file("slow", 300ms)]) == (1500ms, :startup)
+}
+
+test "a program that can't be read is a doubt, and doesn't cost a role its period" {
+  unread = Sample { ..running_file("slow", 300ms), program: none }
+  expect period_after([unread]) == (1500ms, :startup)
+  expect history_of([unread], slow_and_quick()).verdict() == :inconclusive
+}
+
 test "a new program brings its own period, from the birth, unless the old one has ended" {
   (early, slow) = (each("quick", "stranger"), running_file("slow", 300ms))
   expect period_after([running_file(early, 199ms), slow]) == (1500ms, :startup)

@@ -8,7 +8,10 @@ import ./capabilities { Capability }
 pub type Pattern = Text where is_pattern(it), "can't be empty, and can only have a * at its end"
 
 // Linux cuts a process's name to 15 bytes, so a longer pattern would never match.
-pub type NamePattern = Pattern where it.trim_suffix("*").size <= 15, "can't be over 15 bytes"
+const max_name_bytes = 15
+
+pub type NamePattern = Pattern
+  where it.trim_suffix("*").size <= max_name_bytes, "can't be over 15 bytes"
 
 pub type Span = time.Milliseconds where it >= 0s, "can't be negative"
 pub type Percent = Int where 0 <= it <= 100
@@ -185,6 +188,12 @@ pub fn Policy.grace_for(self, name: Str, program: Text?) -> Duration {
 }
 
 pub fn Policy.role_grace(self, role: Role) -> Duration { role.grace else @grace }
+
+// The name that an exec of this file gives a process, before it can choose another.
+pub fn name_at_exec(program: Str) -> Text {
+  (whole, last_part) = program.trim_suffix(" (deleted)").cut_last('/')
+  (last_part else whole).bytes.first_items(max_name_bytes).utf8_lossy()
+}
 
 pub fn stage_at(age: Duration, grace: Duration) -> Stage {
   if age < grace { :startup } else { :running }
