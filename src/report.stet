@@ -30,6 +30,7 @@ pub data ProcessReport {
   program: Text?,
   roles: List<Text>,
   is_unknown_role: Bool,
+  grace_ms: Int,
   stage: Stage,
   meets_running_rules: Bool,
   threads: Int,
@@ -100,6 +101,7 @@ fn process_report(audit: Audit, id: ProcessId, history: History) -> ProcessRepor
     program: history.program,
     roles: history.roles.keys(),
     is_unknown_role: history.is_unknown,
+    grace_ms: history.grace.ms(),
     stage: history.stage,
     meets_running_rules: history.meets_running_rules,
     threads: history.threads.size,

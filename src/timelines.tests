@@ -4,7 +4,7 @@ import ./examples { confined, sample_of, thread_with }
 import ./history { Verdict }
 import ./policy { Policy, Role, Rules, unrestricted }
 import ./report { Report }
-import ./sample { Origin, Pid, ProcessId, Sample, Sweep }
+import ./sample { Origin, Pid, ProcessId, Sample, Sweep, Thread }
 import ./status { Status }
 
 // A process has this name in the sweeps from `from` to `to`.
@@ -14,7 +14,9 @@ pub data Span {
   name: Text,
   from: Duration,
   to: Duration,
+  program: Text = "/bin/service",
   status: Status = confined,
+  other_threads: List<Thread> = [],
 }
 
 pub const supervisor = Role { name: "sup", running: unrestricted }
@@ -35,10 +37,10 @@ pub fn child_of(pid: Pid, born: Duration = 0s) -> Origin { :child_of(ProcessId {
 // The same process, from the next sweep to the end of the audit.
 pub fn Span.renamed(self, name: Str) -> Span { Span { ..self, name, from: @to + 20ms, to: 800ms } }
 
-// Sweeps every 20 ms, for 800 ms.
-pub fn report_on(policy: Policy, spans: [Span]) -> Report {
+// Sweeps every 20 ms.
+pub fn report_on(policy: Policy, spans: [Span], length: Duration = 800ms) -> Report {
   var audit = Audit.new(policy, 0s)
-  for step in 0..=40 {
+  for step in 0..=length.ms() / 20 {
     now = step * 20ms
     samples = spans.filter(span => span.from <= now <= span.to).map(span => span.sample_at(now))
     audit.add_sweep(Sweep { samples, ended: now })
@@ -49,9 +51,10 @@ pub fn report_on(policy: Policy, spans: [Span]) -> Report {
 
 fn Span.sample_at(self, taken: Duration) -> Sample {
   Sample {
-    ..sample_of([thread_with(@status, @id.pid)], name: @name),
+    ..sample_of([thread_with(@status, @id.pid)] + @other_threads, name: @name),
     id: @id,
     origin: @origin,
+    program: @program,
     taken,
   }
 }

@@ -1,0 +1,111 @@
+// Audits a supervisor whose indexers are slow to restrict themselves, and whose decoders are quick.
+import ./examples { confined, loose, thread_with }
+import ./policy { Policy, Role, Rules, unrestricted }
+import ./report { Report }
+import ./sample { Pid }
+import ./timelines { Span, child_of, findings, process, report_on, verdicts }
+
+const supervisor = Role { program: "/srv/supervisor", running: unrestricted }
+const indexer = Role { program: "/srv/indexer", grace: 1500ms, running: Rules {} }
+const decoder = Role { program: "/srv/decoder", grace: 200ms, running: Rules {} }
+
+// These replace the roles that have their titles.
+fn policy_with(changes: [(Text, Role)] = []) -> Policy {
+  var roles = Map<Text, Role>()
+  roles["supervisor"] = supervisor
+  roles["indexer"] = indexer
+  roles["decoder"] = decoder
+  for (title, role) in changes { roles[title] = role }
+  Policy { grace: 600ms, roles }
+}
+
+fn unconfined(pid: Pid, file: Str, to: Duration = 2s) -> Span {
+  Span { ..process(pid, file, to: to), program: "/srv/{file}", status: loose }
+}
+
+// It's first seen between its fork and its exec.
+fn child(pid: Pid, file: Str, restricts_at: Duration) -> List<Span> {
+  [
+    unconfined(pid, "supervisor", to: 0s),
+    Span { ..unconfined(pid, file, to: restricts_at - 20ms), from: 20ms },
+    Span { ..unconfined(pid, file), from: restricts_at, status: confined },
+  ]
+}
+
+fn supervising(children: [Span], policy: Policy = policy_with()) -> Report {
+  report_on(policy, [unconfined(10, "supervisor")] + children, 2s)
+}
+
+fn periods(written: Report) -> List<Int> { written.processes.map(seen => seen.grace_ms) }
+
+test "each process has its role's period, or else the policy's" {
+  children = child(11, "indexer", 1s) + child(12, "decoder", 100ms)
+  written = supervising(children)
+  expect written.verdict == :passed and periods(written) == [600, 1500, 200]
+  expect written.as_json().contains(`"grace_ms": 1500,`)
+
+  hurried = supervising(children, policy_with([("indexer", Role { ..indexer, grace: none })]))
+  expect verdicts(hurried) == [:passed, :failed, :passed]
+  expect findings(hurried) == ["11 violation running 600-980: no_new_privs isn't set"]
+}
+
+test "each process is held to its running rules from the end of its own period" {
+  threaded =
+    child(12, "indexer", 1s).map(span => Span { ..span, other_threads: [thread_with(loose, 13)] })
+  written = supervising(child(11, "decoder", 400ms) + threaded)
+  expect written.verdict == :failed
+    and findings(written) == [
+      "11 violation running 200-380: no_new_privs isn't set",
+      "12 violation running 1500-2000: no_new_privs isn't set",
+    ]
+  expect written.processes[2].findings[0].threads.map(thread => thread.id) == [13]
+}
+
+test "a process with several roles, or none, has the shortest of their periods" {
+  written = supervising(child(11, "indexer", 1s) + child(12, "stranger", 400ms), policy_with([
+    ("index", Role { name: "index*", running: Rules {} }),
+  ]))
+  expect written.processes[1].roles == ["indexer", "index"] and periods(written) == [600, 600, 200]
+  expect written.verdict == :failed
+    and findings(written) == [
+      "11 violation running 600-980: no_new_privs isn't set",
+      "12 violation running 200-380: no_new_privs isn't set",
+    ]
+}
+
+test "a process that ends unrestricted within its own period is a doubt" {
+  written = supervising([unconfined(11, "indexer", to: 1s)])
+  expect written.verdict == :inconclusive and findings(written).is_empty()
+  expect written.as_text().contains("doubt: last seen in its grace period")
+}
+
+test "a process counts toward a limit from the end of its own period" {
+  written = supervising(child(11, "indexer", 1s) + child(12, "indexer", 1s), policy_with([
+    ("indexer", Role { ..indexer, max_running: 1 }),
+  ]))
+  expect verdicts(written) == [:passed, :passed, :failed]
+  expect findings(written)
+    == ["12 violation running 1500-2000: is over the limit of 1 for role indexer"]
+}
+
+test "a forbidden start is a violation once the parent and the child are past their own periods" {
+  (parent_ends, child_ends, expected) = each(
+    (1500ms, 200ms, "violation running 0-200"),
+    (1480ms, 200ms, "doubt running 0-200"),
+    (1500ms, 180ms, "doubt startup 0-180"),
+  )
+  written = supervising(
+    [
+      Span { ..unconfined(11, "indexer", parent_ends), status: confined },
+      Span { ..unconfined(12, "decoder", child_ends), status: confined, origin: child_of(11) },
+    ],
+    policy_with([("indexer", Role { ..indexer, may_start: [] })]),
+  )
+  expect findings(written) == ["12 {expected}: was started by process 11, which may not start it"]
+}
+
+test "the report rounds a period down" {
+  (grace, shown) = each((0s, 0), (999us, 0), (1_500_999us, 1500))
+  policy = policy_with([("supervisor", Role { ..supervisor, grace })])
+  expect periods(supervising([], policy)) == [shown]
+}
