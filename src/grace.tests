@@ -1,8 +1,9 @@
 // Audits a supervisor whose indexers are slow to restrict themselves, and whose decoders are quick.
-import ./examples { confined, loose, thread_with }
+import ./examples { confined, loose, sample_of, thread_with }
+import ./history { History }
 import ./policy { Policy, Role, Rules, unrestricted }
 import ./report { Report }
-import ./sample { Pid }
+import ./sample { Pid, Sample }
 import ./timelines { Span, child_of, findings, process, report_on, verdicts }
 
 const supervisor = Role { program: "/srv/supervisor", running: unrestricted }
@@ -108,4 +109,62 @@ test "the report rounds a period down" {
   (grace, shown) = each((0s, 0), (999us, 0), (1_500_999us, 1500))
   policy = policy_with([("supervisor", Role { ..supervisor, grace })])
   expect periods(supervising([], policy)) == [shown]
+}
+
+// The first three are roles too. The one called "plain" is matched by its program, and the others
+// by their names.
+type Word = slow | quick | plain | odd
+type Step = Int where 0 <= it <= 5
+data Look { name: Word, file: Word?, is_confined: Bool }
+
+fn model_roles(name: Word, file: Word?) -> List<Word> {
+  matched = [Word.slow, Word.quick, Word.plain].filter(role => if role is :plain {
+    file == role
+  } else {
+    name == role
+  })
+
+  if matched.is_empty() { [:slow, :quick, :plain] } else { matched }
+}
+
+test "periods, stages and verdicts are as a plain model has them" (
+  shared: Step,
+  own: [Step?; 3],
+  looks: [Look; 5],
+) {
+  var roles = Map<Text, Role>()
+  for word in [Word.slow, Word.quick, Word.plain] {
+    role = Role {
+      name: word.name,
+      grace: own[Int(word)].map(step => step * 100ms),
+      running: Rules {},
+    }
+
+    roles[word.name] = if word is :plain {
+      Role { ..role, name: none, program: "/srv/plain" }
+    } else {
+      role
+    }
+  }
+
+  policy = Policy { grace: shared * 100ms, roles }
+  var history = History.new(1s), binding = List<Word>(), is_over = false, is_broken = false
+  for step, look in looks {
+    status = if look.is_confined { confined } else { loose }
+    sample = sample_of([thread_with(status)], step * 100ms, look.name.name)
+    history.record(policy, Sample { ..sample, program: look.file.map(file => "/srv/{file.name}") })
+
+    if look.file is some(file)
+        and (step == 0 or (look.file != looks[step - 1].file and not is_over)) {
+      binding = model_roles(file, file)
+    }
+
+    binding += model_roles(look.name, look.file)
+    period = binding.map(role => own[Int(role)] else shared).min() else panic("it has a role")
+    is_over = step >= period
+    is_broken = is_broken or (is_over and not look.is_confined)
+    expect (history.grace, history.stage == :running) == (period * 100ms, is_over)
+    expect (history.verdict() == :failed) == is_broken
+    expect history.roles.keys().all(title => history.grace <= policy.role_grace(roles[title]))
+  }
 }
