@@ -215,8 +215,10 @@ pub fn History.record(edit self, policy: Policy, sample: Sample) {
     every thread in sample.threads { is_fully_known(sample, thread) }
   }
 
-  // A new name gains neither time nor rights.
   claim (@stage == :startup) == (sample.taken - sample.id.born < @grace)
+  claim if (every _, role in policy.roles { role.grace is none }) { @grace == policy.grace }
+
+  // A new name gains neither time nor rights.
   claim if old @samples > 0 and (sample.program == old @program or old @stage == :running) {
     @grace <= old @grace
   }

@@ -178,6 +178,18 @@ pub fn Policy.grace_for(self, name: Str, program: Text?) -> Duration {
   is_unknown = not @knows(name, program)
   var shortest: Duration? = none
   for _, role in @roles {
+    invariant if shortest is some(least) {
+      any _, owner in @roles {
+        (is_unknown or owner.is_for(name, program)) and @period_of(owner) == least
+      }
+    }
+
+    invariant every title, done in @roles {
+      if not _rest.has(title) and (is_unknown or done.is_for(name, program)) {
+        shortest is some(least) and least <= @period_of(done)
+      }
+    }
+
     if is_unknown or role.fits(name, program) {
       period = @role_grace(role)
       shortest = min(shortest else period, period)
