@@ -67,7 +67,7 @@ For an audit with no note, run the auditor from an ordinary root shell: as user 
 
 A role matches by a process's `name`, by its `program`, or by both if it has both. These and `open_files` are exact, unless they end in `*`. A process that matches no role has to meet the rules of every role.
 
-A process is held to its `startup` rules for `grace_ms` from its birth, and then to its `running` rules. If `startup` is left out, anything goes during the grace period. Within a stage, a rule that's left out is strict:
+A process is held to its `startup` rules for its grace period, which is `grace_ms` from its birth, and then to its `running` rules. If `startup` is left out, anything goes during the grace period. Within a stage, a rule that's left out is strict:
 
 | Rule | Default | Meaning |
 |-|-|-|
@@ -83,6 +83,42 @@ A process is held to its `startup` rules for `grace_ms` from its birth, and then
 A sweep is one look at every process. A moment is covered if a sweep ended within `max_gap_ms` after it, and a pass needs `min_coverage_percent`. Both have the defaults shown above. A sweep takes roughly 120 µs for each process, 40 µs for each further thread and 3 µs for each descriptor, so a very large service needs a longer gap. Where the kcmp system call is refused, as in some containers, the descriptors are read again for each thread.
 
 Sampling can miss a thread, a process or a file that comes and goes between two sweeps, and a sweep can miss a thread or a process while those around it keep exiting. /proc shows how many filters a thread has, but not what they allow. So this finds a service's mistakes, and doesn't contain a hostile one.
+
+## A role with its own grace period
+
+Here the indexer has 1500 ms to load its data, while the decoder has the policy's 200:
+
+```json
+{
+  "grace_ms": 200,
+  "roles": {
+    "indexer": {
+      "program": "/srv/indexer",
+      "grace_ms": 1500,
+      "running": { "bounding_set": ["*"], "open_files": ["/srv/index/*"] }
+    },
+    "decoder": {
+      "program": "/srv/decoder",
+      "running": { "bounding_set": ["*"], "open_files": ["pipe"] }
+    }
+  }
+}
+```
+
+A role's `grace_ms` may be longer or shorter than the policy's, or 0. If it's left out or null, the role has the policy's, which is always required. A period always counts from the process's birth.
+
+| A process that | Gets |
+|-|-|
+| Has one role | That role's period |
+| Has several roles | The shortest of theirs |
+| Matches no role | The shortest of all the roles' |
+| Execs another program, and hasn't been seen past its period | The period that goes with the new program |
+| Has been seen past its period | No more time, whatever it becomes |
+| Renames itself | Its new roles' period if that's shorter, and never a longer one |
+
+**Match a slow role by `program` alone.** A process can rename itself before it's first sampled, so it never gets longer than it would under the name of its program's file. If the slow role had `"name": "indexer"` in place of its program, a file called indexer would get 1500 ms. But a process that only took that name would get 200, and so would a script or a link called indexer, whose program is another file.
+
+A process's own period decides its stage, the doubt if it ends early, `max_running` and `may_start`. The JSON report gives each process's `"grace_ms"`: the period that it was held to at its last sample, rounded down to a whole millisecond.
 
 ## Which roles run, how many, and who starts them
 
@@ -141,7 +177,9 @@ Audit daemons in the foreground, since one that forks into the background is no 
 For any policy, and any sweeps in order of time:
 - Every sweep is judged, and each sample goes into the history of its own process and no other.
 - A process passes exactly when every thread in every sample met the rules of its roles and stage, its last sample met its running rules, it was never over a limit, and its parent may start it. Who is over a limit, and whom a parent may start, are as described above, even if the parent has exited or was never sampled.
-- Whether a process is in its grace period depends only on its age, so no new name restarts it.
+- A process is in its grace period exactly while its age is less than its own period, which is as described above. No process passes that broke its running rules in a sample after that.
+- A period never grows while the program stays the same, or once it has been seen to end. When a readable program is first seen during startup, the period is no longer than its file's name would give. Working out that name is only tested.
+- If no role has its own `grace_ms`, every process has the policy's in every sample.
 - A process is held to the roles that it matches, or to every role if it matches none. It also keeps those that it had in any sample after its grace period, and has no others.
 - A pattern matches just as described above, and a list of capabilities allows just the bits that a separate table of the kernel's numbers gives.
 - A status field has a value only if the status has exactly one line for it.
@@ -158,7 +196,7 @@ The proofs take a sweep's contents and times as given, and stop at the verdict a
 - Finding every process and thread, reading /proc and the clock, and telling what has exited from what can't be read.
 - Finding whose child each process is, and which one is the first.
 - Which looks become samples, when an exit, an exec, a rename or a failed read cuts across them.
-- Parsing /proc, including the value in a status line, and that an exec leaves a process's time of birth alone.
+- Parsing /proc, including the value in a status line, the name that a program's file gives a process, and that an exec leaves a process's time of birth alone.
 - Which open files are left out as the auditor's own, and how many filters are.
 - Reading the auditor's own status before the launch, that the service starts with the same restrictions, and the order of their names.
 - Reading the policy, and that the capabilities' names and numbers are the kernel's.
