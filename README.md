@@ -177,18 +177,23 @@ Audit daemons in the foreground, since one that forks into the background is no 
 For any policy, and any sweeps in order of time:
 - Every sweep is judged, and each sample goes into the history of its own process and no other.
 - A process passes exactly when every thread in every sample met the rules of its roles and stage, its last sample met its running rules, it was never over a limit, and its parent may start it. Who is over a limit, and whom a parent may start, are as described above, even if the parent has exited or was never sampled.
-- A process is in its grace period exactly while its age is less than its own period, which is as described above. No process passes that broke its running rules in a sample after that.
-- A period never grows while the program stays the same, or once it has been seen to end. When a readable program is first seen during startup, the period is no longer than its file's name would give. Working out that name is only tested.
+- In each sample, a process is in its grace period exactly if its age is less than the period that it has then. No process passes that broke its running rules in a sample after that.
+- That period follows the table above, for the names and programs that were sampled. It never grows while the program stays the same, or once it has been seen to end.
+- When a new program is seen during startup, the period is no longer than the name of its file would give.
 - If no role has its own `grace_ms`, every process has the policy's in every sample.
 - A process is held to the roles that it matches, or to every role if it matches none. It also keeps those that it had in any sample after its grace period, and has no others.
-- A pattern matches just as described above, and a list of capabilities allows just the bits that a separate table of the kernel's numbers gives.
+- A pattern matches just as described above, and a list of capabilities allows just those that it names.
 - A status field has a value only if the status has exactly one line for it.
 - A sample that has no threads, or lacks its program, mappings, children, an open file or a status field, rules out a pass. The fields are Name, Uid, Gid, Groups, the five capability sets, NoNewPrivs, Seccomp and Seccomp_filters.
 - The covered time is exactly the moments that a sweep ended within `max_gap_ms` after, so quick sweeps can't pay for a stall. Its share is rounded down to 0.1%, and no gap is longer than the longest one recorded.
-- The report's verdict is "passed" exactly when a process was sampled, all that were sampled passed, each role reached its `min_seen`, no process was hidden, and coverage reached the policy's minimum. No other verdict has exit code 0.
-- A service never passes if one sweep sampled more processes running in a role than its `max_running`.
+- The report's verdict is "passed" exactly when a process was sampled, all that were sampled passed, each role reached its `min_seen`, /proc hid no process, and coverage reached the policy's minimum. No other verdict has exit code 0.
+- A service never passes if one sweep sampled more of a role's processes past their grace periods than its `max_running`.
 - `min_seen`, `max_running` and `may_start` excuse nothing: a process that fails its own rules still fails, and so does its service. If no role has the last two, each process's verdict comes from its own samples alone.
-- Given the auditor's own status, the report lists a restriction as inherited exactly when some role's running rules restrict it, and that status shows in full that the role's rule is met. So if a thread meets a role's running rules with the status that it was handed, each of the five that they restrict is listed. The list has no effect on the verdict.
+- The report lists a restriction as inherited exactly when some role's running rules restrict it, and the auditor's own status shows that it meets that rule. The list has no effect on the verdict.
+
+These rules go by the name and the program's path in each sample, which leaves two ways for a process to pass when it shouldn't:
+- **A rename before the first sample isn't seen.** So a process that's run through a link of another name can gain time by renaming itself at once, up to what the name of its program's file would give.
+- **Any change of path counts as a new program, even without an exec.** If a program's file is replaced or removed, its path gains " (deleted)". A process that's still starting, or is forked later, then loses a role that has the exact path. If a role such as `"/srv/bin/*"` still matches, it gets that role's rules and period alone.
 
 ## What's only tested
 
