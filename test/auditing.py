@@ -10,6 +10,15 @@ EXIT_CODES = {"passed": 0, "failed": 1, "inconclusive": 3}
 # What the subject's `harden` step achieves, whichever user runs it.
 HARDENED = {"allow_root_user": True, "allow_root_group": True, "bounding_set": ["*"]}
 
+ANYTHING = {
+    **HARDENED,
+    "allow_new_privs": True,
+    "min_seccomp_filters": 0,
+    "capabilities": ["*"],
+    "allow_writable_code": True,
+    "open_files": ["*"],
+}
+
 # Coverage depends on the machine's load, so only the test of coverage asks for any.
 POLICY = {
     "grace_ms": 500,
@@ -42,10 +51,10 @@ def build_codeless():
     Path("codeless").chmod(0o755)
 
 
-def start(steps, options=(), wrapper=(), **policy):
+def start(steps, options=(), wrapper=(), launch=("./subject",), **policy):
     Path("policy.json").write_text(json.dumps({**POLICY, **policy}))
     auditor = [*wrapper, os.environ["PROGRAM"], "--json", "--policy", "policy.json", *options]
-    command = [*auditor, "./subject", *steps.split(" ")]
+    command = [*auditor, *launch, *steps.split(" ")]
     return subprocess.Popen(command, stdout=subprocess.PIPE, stderr=subprocess.PIPE)
 
 

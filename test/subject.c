@@ -97,6 +97,21 @@ static void relay(int seconds) {
 
 static void say_stopped(int signal) { _exit(write(1, "stopped\n", 8) != 8); }
 
+// Waits for SIGTERM, takes this long to write the file, and exits. A second SIGTERM ruins the file.
+static void save_at_term(const char *path, int ms) {
+  sigset_t term;
+  sigemptyset(&term);
+  sigaddset(&term, SIGTERM);
+  CHECK(sigprocmask(SIG_BLOCK, &term, NULL));
+  while (sigwaitinfo(&term, NULL) != SIGTERM) {}
+  CHECK(sigprocmask(SIG_UNBLOCK, &term, NULL));
+
+  int file = creat(path, 0600);
+  CHECK(write(file, "begin\n", 6));
+  usleep(ms * 1000);
+  _exit(write(file, "end\n", 4) != 4);
+}
+
 static char **closing_bracket(char **step) {
   for (int depth = 0;; step++) {
     depth += (**step == '[') - (**step == ']');
@@ -126,6 +141,8 @@ static void *run(void *steps) {
     else if (!strcmp(*step, "undumpable")) CHECK(prctl(PR_SET_DUMPABLE, 0));
     else if (!strcmp(*step, "ignore-term")) signal(SIGTERM, SIG_IGN);
     else if (!strcmp(*step, "report-term")) signal(SIGTERM, say_stopped);
+    else if (!strcmp(*step, "save-at-term")) save_at_term(step[1], atoi(step[2]));
+    else if (!strcmp(*step, "stop")) raise(SIGSTOP);
     else if (!strcmp(*step, "setsid")) CHECK(setsid());
     else if (!strcmp(*step, "wait")) CHECK(wait(NULL));
     else if (!strcmp(*step, "say-ready")) CHECK(write(1, "ready\n", 6));
