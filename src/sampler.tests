@@ -1,7 +1,7 @@
 import system { FakeDisk }
 import unix { FakeProcess }
 import ./audit { Audit }
-import ./examples { confined_lines }
+import ./examples { StatFields, confined_lines }
 import ./history { Verdict }
 import ./policy { Policy, Role, Rules, unrestricted }
 import ./report
@@ -106,10 +106,7 @@ with Process = FakeProcess.new(),
 
 fn write_stat(pid: Int, id: Int, name: Str, is_zombie: Bool = false, ticks: Int = 0) {
   flags = if is_zombie { 4 } else { 0 }
-  Fs.write_file(
-    "/proc/{pid}/task/{id}/stat",
-    "{id} ({name}) S 1 7 7 0 -1 {flags} 0 0 0 0 0 0 0 0 20 0 1 0 {ticks} 0 0 0 1 1{" 0".repeat(25)}\n",
-  )
+  Fs.write_file("/proc/{pid}/task/{id}/stat", StatFields { id, name, flags, ticks }.line())
 }
 
 fn add_thread(pid: Pid, id: Pid, children: Str = "", is_zombie: Bool = false) {

@@ -1,6 +1,7 @@
 import exec { FakeExec, Orphan, Script, Scripts }
 import system { FakeDisk, FakeLog }
 import unix { FakeProcess, Process, SignalKind }
+import ./examples { StatFields }
 
 with Exec, Scripts = FakeExec.new(),
   Log = FakeLog.new(),
@@ -102,4 +103,105 @@ test "init is never signaled" {
   set_children("1 ")
   running.stop()
   expect signals_sent() == [] and Log.lines.size == 1
+}
+
+// What a process does at SIGTERM. One that saves takes 1.9 s, and may start a helper to do it.
+type Reaction = exits | saves | saves_by_helper | ignores
+
+// Its parent is that many places before it, or else is the auditor.
+data Plan { parent: Int where 1 <= it <= 3, reaction: Reaction }
+
+data Member {
+  pid: Pid,
+  parent: Pid,
+  reaction: Reaction,
+  born: Duration = 0s,
+  asked: Duration? = none,
+  exited: Duration? = none,
+}
+
+fn show_in_proc(members: [Member]) {
+  alive = members.filter(member => member.exited is none)
+  children_of = Map.of(
+    [4242] + alive.map(member => member.pid),
+    pid => (pid, alive.filter(member => member.parent == pid).map(member => "{member.pid} ")),
+  )
+  Process.live_pids = [5] + alive.map(member => Int(member.pid))
+  set_children("5 " + children_of[4242].join(""))
+  for Member { pid, parent, born, .. } in alive {
+    folder = "/proc/{pid}/task/{pid}"
+    Fs.write_file("{folder}/stat", StatFields { id: pid, parent, ticks: born / 10ms }.line())
+    Fs.write_file("{folder}/children", children_of[pid].join(""))
+  }
+}
+
+// Plays the kernel and the processes, and returns when the last one exited. Fails if one is asked
+// late or twice, is killed early, or loses its helper.
+fn play(at_end: [Member], ended: Duration) -> Duration {
+  var members = copy at_end, delivered = 0
+  while members.any(member => member.exited is none) {
+    _ = tasks.sleep(5ms)
+    now = sampler.now()
+    expect now < ended + 2100ms
+    before = copy members
+    for (pid, signal) in signals_sent()[delivered..] {
+      delivered += 1
+      at = members.find_where(member => member.pid == pid) else panic("it isn't in the service")
+      target = copy members[at]
+      if signal is :term {
+        expect target.asked is none and target.born <= ended and now < ended + 50ms
+        members[at].asked = now
+        if target.reaction is :saves_by_helper {
+          members.push(Member { pid: pid + 100, parent: pid, reaction: :exits, born: now })
+        }
+      } else if signal is :kill {
+        expect target.asked is some(asked) and now - asked >= 2s
+        members[at].exited = now
+      }
+    }
+
+    for member in copy members {
+      asked = member.asked else continue
+      if member.reaction is :exits or (member.reaction is not :ignores and now >= asked + 1900ms) {
+        for edit leaving in members {
+          if leaving.pid % 100 == member.pid { leaving.exited = leaving.exited else now }
+        }
+      }
+    }
+
+    gone = members.filter(member => member.exited is not none).map(member => member.pid)
+    for edit member in members {
+      if gone.has(member.parent) { member.parent = 4242 }
+    }
+
+    if members != before { show_in_proc(members) }
+  }
+
+  sampler.now()
+}
+
+test "each process of any tree is asked at once, and has two seconds, and none is left" (
+  plans: [Plan; 5],
+) {
+  var running = some(launch_daemon())
+  var members = List<Member>()
+  for at, Plan { parent, reaction } in plans {
+    members.push(Member {
+      pid: 70 + at,
+      parent: if parent > at { 4242 } else { 70 + at - parent },
+      reaction,
+    })
+  }
+
+  show_in_proc(members)
+  _ = tasks.sleep(each(1s, 1001ms))
+  ended = sampler.now()
+  (returned, last_exit) = tasks.all(
+    () => {
+      (running.take() else panic("it's stopped once")).stop()
+      sampler.now()
+    },
+    () => play(members, ended),
+  )
+  expect last_exit <= returned <= last_exit + 20ms and Log.lines.is_empty()
 }
