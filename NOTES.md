@@ -18,6 +18,7 @@
 12. `min_seen`, `max_running` and `may_start` never excuse anything, and a policy without them is judged by the other rules alone.
 13. No process passes that was seen breaking its running rules after its own grace period.
 14. If no role has its own `grace_ms`, every process has the policy's, whatever its names and programs.
+15. No process that's running when an audit ends is killed without SIGTERM and two seconds to act on it.
 
 ## Other rules
 - A process has the shortest of its roles' grace periods, and no longer than it would have under the name of its program's file. A role's null `grace_ms` is the same as leaving it out.
@@ -49,7 +50,8 @@
 - The run lasts until the sweep that finds the service gone, which can be an interval after its exit.
 - If the auditor is suspended, the service runs on, and the stall counts against coverage.
 - The service's exit status is reported, but doesn't affect the verdict.
-- When an audit ends, what's left of the service gets SIGTERM, and SIGKILL within a few seconds. That shutdown isn't audited.
+- The shutdown isn't audited. SIGCONT follows each SIGTERM, so that a stopped process can act on it.
+- A process whose parent /proc hides gets its SIGTERM, and its two seconds, once that parent has exited.
 - SIGHUP is ignored under nohup.
 - Further signals don't cut the shutdown short. While the report is being printed, SIGQUIT, SIGUSR1 and SIGUSR2 are ignored, but a fresh SIGINT, SIGTERM or SIGHUP can end an auditor whose reader is stuck.
 - SIGKILL, or any fatal signal but the six above, ends the auditor with no report. The first process dies with it, but the others may run on.

@@ -27,6 +27,8 @@ The demo starts a thread before it installs its filter, so the first audit says:
 
 The audit ends when all the service's processes have exited, after `--duration 30s`, or at Ctrl-C or Ctrl-\\, and then stops whatever is left. SIGINT, SIGQUIT, SIGTERM, SIGHUP, SIGUSR1 and SIGUSR2 all end it in that way, with a report and the verdict's exit code. SIGKILL, or another fatal signal, gives no report, and still leaves the service's daemons running.
 
+Each process that's running when the audit ends gets SIGTERM, and then two seconds before SIGKILL, whoever started it. The auditor returns once all have exited. A process that's started during that time may be saving its parent's state, so it gets SIGTERM only if it's orphaned, and is killed when the others' time is up.
+
 `--interval` sets the time between sweeps (20ms), and `--json` prints the report as JSON. The service's own output goes to standard error.
 
 | Exit code | Meaning |

@@ -9,6 +9,8 @@ limits src/main.stet
   // These wait until no more orphans are exiting, which is up to the service.
   nobody may use Exec.adopted
   nobody may use exec.stop_adopted
+  // This kills a process's whole group as soon as that one has exited.
+  nobody may use exec.stop
 
 // A sandboxed library may not inspect other processes, which is all that this one is for.
 foreign src/links trusted

@@ -3,12 +3,13 @@
 import ./sample { Pid }
 
 // A thread has left its program if it's exiting, or is partway through an exec.
-pub data Stat { name: Text, born: Duration, has_left: Bool }
+pub data Stat { name: Text, parent: Int, born: Duration, has_left: Bool }
 
-const tick = 10ms         // The kernel's USER_HZ is 100.
+pub const tick = 10ms     // The kernel's USER_HZ is 100.
 const exiting_flag = 0x4  // PF_EXITING, which a zombie has too.
 
 // Positions among the fields that follow the name.
+const parent_field = 1
 const flags_field = 6
 const start_time_field = 19
 const code_start_field = 23
@@ -20,6 +21,7 @@ pub fn parse_stat(text: [u8]) -> Stat? {
   (head, some(tail)) = text.cut_last(')') else return none
   name = try head.cut('(').1
   fields = tail.words().list()
+  parent = try (try fields.get(parent_field)).parse_digits(10)
   flags = try (try fields.get(flags_field)).to_u64()
   ticks = try (try fields.get(start_time_field)).parse_digits(10)
   code_start = try (try fields.get(code_start_field)).to_u64()
@@ -30,7 +32,7 @@ pub fn parse_stat(text: [u8]) -> Stat? {
   // reader that may not see them gets 0 for the environment, but 1 for the code.
   is_in_exec = code_start == 0 and code_end == 0 and environment_end == 0
   has_left = (flags & exiting_flag) != 0 or is_in_exec
-  Stat { name: name.utf8_lossy(), born: tick * ticks, has_left }
+  Stat { name: name.utf8_lossy(), parent, born: tick * ticks, has_left }
 }
 
 pub fn parse_pid(digits: [u8]) -> Pid? { Pid.of(try digits.parse_digits(10)) }

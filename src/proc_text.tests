@@ -5,7 +5,8 @@ fn stat_line(name: Str, flags: Int, code: Str = "4096 8192", environment_end: u6
 
 test "a name can't change the other fields of stat" {
   name = each("cat", "", "a) Z 1 (b", ") 4 4 4 4 4 4 4", "a\nb")
-  expect parse_stat(stat_line(name, 4194560)) == Stat { name, born: 12340ms, has_left: false }
+  expect parse_stat(stat_line(name, 4194560))
+    == Stat { name, parent: 1, born: 12340ms, has_left: false }
   expect parse_stat(stat_line(name, 4194564))?.has_left == true
 }
 
@@ -27,7 +28,7 @@ test "reads a stat that a kernel wrote" {
     140731182262304 140731182262347 140731182262347 140731182264271 0
     """
   expect parse_stat(line.replace("\n", " "))
-    == Stat { name: "python3", born: 476030ms, has_left: false }
+    == Stat { name: "python3", parent: 26788, born: 476030ms, has_left: false }
 }
 
 test "finds the mappings that are both writable and executable" {

@@ -44,6 +44,27 @@ pub fn read_own_children() -> List<Pid>? {
   children
 }
 
+// Returns none if /proc won't show the process.
+pub fn read_birth(pid: Pid) -> Duration? { read_stat(pid, pid)?.born }
+
+// Lists parents before their children. These get signals, so it leaves out any that it can't tell
+// from a stranger with a reused ID.
+pub fn descendants_of(ancestor: ProcessId) -> List<ProcessId> {
+  var waiting: List<ProcessId> = [ancestor], found = List<ProcessId>()
+  while waiting.pop() is some(parent) {
+    children = find_children(parent.pid).filter_map(pid => {
+      stat = try read_stat(pid, pid)
+      if stat.parent == parent.pid { ProcessId { pid, born: stat.born } } else { none }
+    })
+
+    if children.is_empty() or read_birth(parent.pid) != parent.born { continue }
+    waiting.extend(children)
+    found.extend(children)
+  }
+
+  found
+}
+
 // Samples these processes and all their descendants. `first` is the one that was launched, until
 // it's reaped. `bystanders` are the children of the auditor that aren't part of the service.
 // `audit` says whether a disturbed look has to be kept.

@@ -2,8 +2,9 @@
 import error
 import exec
 import tasks
-import unix { ProcessControl }
-import ./sample { Pid }
+import unix { ProcessControl, SignalKind }
+import ./proc_text { tick }
+import ./sample { Pid, ProcessId }
 import ./sampler
 
 // How long processes get between SIGTERM and SIGKILL.
@@ -19,6 +20,15 @@ pub type Service {
   child: exec.Child,
   pub readonly bystanders: List<Pid>,          // The auditor's children from before the launch.
   pub readonly exit: exec.StopResult? = none,  // How the first process ended, once it has.
+}
+
+// A process to stop. `born` is none if /proc won't show it.
+data Target { pid: Pid, born: Duration?, is_own_child: Bool }
+
+data Shutdown {
+  began: Duration,
+  deadlines: Map<Pid, Duration> = Map(),  // For each process that has had its SIGTERM.
+  last_deadline: Duration,                // The latest, of those that ran before it began.
 }
 
 // The service prints to standard error, so that nothing it says can pass for the report. In a
@@ -67,31 +77,73 @@ fn list_children() -> List<Pid> {
 }
 
 pub fn Service.stop(take self) {
-  if @exit is none { _ = exec.stop(@child, :term, time_to_exit) }
-  stop_orphans(edit @bystanders) catch cause {
+  @stop_each() catch cause {
     Log.line("hardened: some of the service may still be running: {cause}")
+    if @exit is none {
+      // Dropping the first process kills its whole group.
+      _ = Exec.signal(@child, :term, group: true)
+      _ = tasks.sleep(time_to_exit)
+    }
   }
 }
 
-// Signals only the auditor's own children, whose IDs can't be reused until it reaps them. The rest
-// become its children as their parents exit.
-fn stop_orphans(edit bystanders: List<Pid>) {
-  deadline = sampler.now() + time_to_exit
-  var asked = Set<Pid>()
-  for _ in 0..stopping_rounds {
-    orphans = list_roots(edit bystanders)
-    if orphans.is_empty() { return }
+// A process that's missed as it moves to a new parent is found in a later round.
+fn Service.stop_each(edit self) {
+  // Births are rounded down to a tick, so it takes a new tick to tell who came later.
+  began = sampler.now().round_down(tick) + tick
+  _ = tasks.sleep(max(began - sampler.now(), 0s))
 
-    // The newest comes first, as it may be about to hand over to a child.
-    for pid in orphans.reversed() {
-      if pid == 1 { fail error.other("/proc lists init as the auditor's child") }
-      if not asked.has(pid) { _ = ProcessControl.signal(pid, :term) }
-      if sampler.now() >= deadline { _ = ProcessControl.signal(pid, :kill) }
+  var shutdown = Shutdown { began, last_deadline: began + time_to_exit }
+  for _ in 0..stopping_rounds {
+    roots = @roots() else return
+
+    // The newest comes first, and before its children are listed, as it may be about to hand over
+    // to one of them. An older one's are listed first, since they move when it exits.
+    for pid in roots.reversed() {
+      root = Target { pid, born: sampler.read_birth(pid), is_own_child: true }
+      if shutdown.is_late(root) {
+        shutdown.press(root)
+        for target in root.descendants() { shutdown.press(target) }
+      } else {
+        for target in [root] + root.descendants() { shutdown.press(target) }
+      }
     }
 
-    asked = Set.of(orphans)
     _ = tasks.sleep(stopping_pause)
   }
 
   fail error.other("it outlived SIGKILL")
+}
+
+fn Shutdown.is_late(self, target: Target) -> Bool { target.born is some(born) and born >= @began }
+
+// A process that's started during the shutdown may be saving its parent's state. So it's only asked
+// to exit once it's orphaned, and it's killed when the time of all the others is up.
+fn Shutdown.press(edit self, target: Target) {
+  is_late = @is_late(target)
+  if not @deadlines.has(target.pid) and (target.is_own_child or not is_late) {
+    target.signal(:term)
+    target.signal(:cont)  // A stopped process can't act on it.
+    @deadlines[target.pid] = sampler.now() + time_to_exit
+    if not is_late { @last_deadline = @deadlines[target.pid] }
+  }
+
+  deadline = if is_late { @last_deadline } else { @deadlines[target.pid] }
+  if sampler.now() >= deadline { target.signal(:kill) }
+}
+
+fn Target.descendants(self) -> List<Target> {
+  born = @born else return []
+  sampler.descendants_of(ProcessId { pid: @pid, born })
+    .map(id => Target { pid: id.pid, born: id.born, is_own_child: false })
+}
+
+// The ID of the auditor's own child can't be reused until the auditor reaps it. Any other's can.
+fn Target.signal(self, kind: SignalKind) {
+  if @pid == 1 { fail error.other("/proc lists init as part of the service") }
+  if @is_own_child {
+    _ = ProcessControl.signal(@pid, kind)
+  } else if @born is some(born) {
+    _ = ProcessControl.signal_exact(@pid, born / tick, kind)
+  }
 }

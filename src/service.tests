@@ -1,4 +1,5 @@
 import exec { FakeExec, Orphan, Script, Scripts }
+import sim
 import system { FakeDisk, FakeLog }
 import unix { FakeProcess, Process, SignalKind }
 import ./examples { StatFields }
@@ -59,10 +60,9 @@ test "orphans that can't be listed are an error, and never the end of the servic
 }
 
 test "each orphan is asked once, and so is one that it leaves" {
-  _ = launch_daemon()
-  var bystanders: List<Pid> = [5]
+  var running = launch_daemon()
   _ = tasks.all(
-    () => stop_orphans(edit bystanders),
+    () => running.stop_each(),
     () => {
       for children in ["5 78 ", "5 "] {
         _ = tasks.sleep(900ms)
@@ -70,23 +70,22 @@ test "each orphan is asked once, and so is one that it leaves" {
       }
     },
   )
-  expect signals_sent() == [(77, :term), (78, :term)]
+  expect signals_sent() == [(77, :term), (77, :cont), (78, :term), (78, :cont)]
 }
 
 test "a stall during the shutdown leaves no orphan running" {
-  _ = launch_daemon()
-  var bystanders: List<Pid> = [5]
+  var running = launch_daemon()
   Fs.list.answer_next(:timed_out)
   _ = tasks.all(
-    () => stop_orphans(edit bystanders),
+    () => running.stop_each(),
     () => {
-      _ = tasks.sleep(15ms)
+      _ = tasks.sleep(50ms)
       Process.time_asleep += 1h
-      _ = tasks.sleep(10ms)
+      _ = tasks.sleep(20ms)
       set_children("5 ")
     },
   )
-  expect signals_sent() == [(77, :term), (77, :kill)]
+  expect signals_sent() == [(77, :term), (77, :cont), (77, :kill)]
 }
 
 test "warns once if the orphans can't be stopped" {
@@ -96,6 +95,32 @@ test "warns once if the orphans can't be stopped" {
   Fs.denied = [denied]
   running.stop()
   expect Log.lines == ["hardened: some of the service may still be running: {cause}"]
+}
+
+test "the first process's group is asked, and has its time, even if /proc can't be listed" {
+  Exec.register("server", Script { steps: [:sleep(1h)], ignores_signals: true })
+  :started(child) = exec.start(exec.any_program("server", []), exec.Start { group: :new_session })
+    else panic("it's registered")
+  began = sampler.now()
+  Service { child, bystanders: [] }.stop()
+  expect Exec.signals.first() == :term and sampler.now() >= began + 2s and Log.lines.size == 1
+}
+
+test "a process that reuses the ID of a listed child or its parent isn't signaled" {
+  running = launch_daemon()
+  show_in_proc([
+    Member { pid: 77, parent: 4242, reaction: :ignores },
+    Member { pid: 78, parent: 77, reaction: :ignores },
+  ])
+  if each(true, false) {
+    Fs.write_file("/proc/78/task/78/stat", StatFields { id: 78, parent: 5 }.line())
+  } else {
+    expect sampler.descendants_of(ProcessId { pid: 77, born: 10ms }) == []
+    Process.start_times[78] = 1
+  }
+
+  running.stop()
+  expect signals_sent().map(((pid, _)) => pid).all(pid => pid == 77)
 }
 
 test "init is never signaled" {
@@ -183,6 +208,7 @@ fn play(at_end: [Member], ended: Duration) -> Duration {
 test "each process of any tree is asked at once, and has two seconds, and none is left" (
   plans: [Plan; 5],
 ) {
+  sim.set_max_delay(0ms)
   var running = some(launch_daemon())
   var members = List<Member>()
   for at, Plan { parent, reaction } in plans {

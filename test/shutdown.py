@@ -44,7 +44,20 @@ class Shutdown(unittest.TestCase):
         self.end_audit("", 1, launch=["sh", "-c", "sh worker; true"])
 
     def test_worker_that_is_stopped(self):
-        self.end_audit("fork [ thread [ sleep 100 stop ] save-at-term state 50 ] ignore-term wait", 1)
+        Path("worker").write_text("trap 'echo begin >state; echo end >>state' TERM; kill -STOP $$")
+        self.end_audit("", 1, launch=["sh", "-c", "sh worker; true"])
+
+    def test_service_that_keeps_forking_and_ignores_the_signal(self):
+        self.end_audit("ignore-term fork [ relay 15 say-ready ] sleep 30000", 0)
+
+    def test_worker_whose_main_thread_has_exited(self):
+        worker = "fork [ thread [ save-at-term state 50 ] exit-thread ]"
+        self.assertLess(self.end_audit(f"{worker} ignore-term wait", 1), 2)
+
+    def test_long_chain_of_sessions(self):
+        steps = "setsid fork [ " * 100
+        ends = " ".join(f"] save-at-term state-{number} 1000" for number in range(100))
+        self.end_audit(f"fork [ {steps}{ends} ] wait", 100)
 
 
 build_subject()
