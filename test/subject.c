@@ -132,6 +132,7 @@ static void *run(void *steps) {
     else if (!strcmp(*step, "keep-renaming")) keep_renaming();
     else if (!strcmp(*step, "relay")) relay(atoi(*++step));
     else if (!strcmp(*step, "open")) CHECK(open(*++step, O_RDONLY | O_CLOEXEC));
+    else if (!strcmp(*step, "remove")) CHECK(unlink(*++step));
     else if (!strcmp(*step, "descend")) CHECK(mkdir(*++step, 0700)), CHECK(chdir(*step));
     else if (!strcmp(*step, "socket")) CHECK(socket(AF_UNIX, SOCK_STREAM, 0));
     else if (!strcmp(*step, "pipe")) CHECK(pipe2((int[2]){0}, O_CLOEXEC));
