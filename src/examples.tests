@@ -74,9 +74,10 @@ pub data StatFields {
   parent: Int = 1,
   flags: Int = 0,
   ticks: Int = 0,
+  stack: Int = 0,
 }
 
 pub fn StatFields.line(self) -> Text {
   "{@id} ({@name}) S {@parent} 7 7 0 -1 {@flags} 0 0 0 0 0 0 0 0 20 0 1 0 {@ticks} 0 0 0 1 1"
-    + "{" 0".repeat(25)}\n"
+    + " {@stack}{" 0".repeat(22)} {@stack + 100} 0\n"
 }

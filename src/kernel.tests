@@ -1,0 +1,177 @@
+// Audits drawn services through /proc, on a made-up kernel that forks, execs and moves files.
+import system { FakeDisk }
+import unix { FakeProcess, Process }
+import ./audit { Audit }
+import ./examples { StatFields, confined_lines }
+import ./links { LinkError, Links }
+import ./policy { Policy, Role, unrestricted }
+import ./sample { Pid, Sweep }
+import ./sampler
+
+const first_pid = 10
+const auditor_pid = 4242
+
+data Task {
+  parent: Pid,
+  born: Duration,
+  name: Text = "",
+  file: Int = 0,
+  exec_path: Text = "",
+  exec_number: Int = 0,
+  has_yet_to_exec: Bool = false,
+}
+
+data Kernel {
+  files: List<Text> = ["/srv/a", "/srv/b"],  // The path that /proc shows for each.
+  tasks: Map<Pid, Task> = Map(),
+  next_pid: Pid = first_pid,
+  execs: Int = 0,
+}
+
+// Each link is a file that holds its target.
+data FakeLinks {}
+
+FakeLinks is Links {
+  fn program(self, pid: Int, thread: Int) -> List<u8> fails LinkError {
+    copy Fs.files.get("/proc/{pid}/task/{thread}/exe") else fail LinkError.missing
+  }
+
+  fn descriptor(self, _pid: Int, _thread: Int, _number: Int) -> List<u8> fails LinkError {
+    copy "/dev/null".bytes
+  }
+
+  fn share_descriptors(self, _thread: Int, _other: Int) -> Bool { true }
+}
+
+with Process = FakeProcess.new(),
+  Fs, Disk, FileInfo, FileControl = FakeDisk.new(),
+  Links = FakeLinks {}
+
+fn Kernel.children_of(self, parent: Pid) -> List<Pid> {
+  @tasks.keys().filter(pid => @tasks[pid].parent == parent)
+}
+
+fn Kernel.show_children(self, pid: Pid) {
+  children = @children_of(pid).map(child => "{child} ")
+  Fs.write_file("/proc/{pid}/task/{pid}/children", children.join(""))
+}
+
+fn Kernel.show(self, pid: Pid) {
+  task = @tasks[pid]
+  stat = StatFields {
+    id: pid,
+    name: task.name,
+    parent: task.parent,
+    flags: if task.has_yet_to_exec { 0x40 } else { 0 },
+    ticks: task.born / 10ms,
+    stack: 4096 * task.exec_number,
+  }
+
+  folder = "/proc/{pid}/task/{pid}"
+  Fs.write_file("{folder}/stat", stat.line())
+  Fs.write_file("{folder}/status", confined_lines.join("\n"))
+  Fs.write_file("{folder}/maps", "1000-2000 r-xp 0 0:0 0\n")
+  Fs.write_file("{folder}/exe", @files[task.file])
+  Fs.write_file("{folder}/fd/0", "")
+  @show_children(pid)
+  @show_children(task.parent)
+}
+
+fn Kernel.fork(edit self, parent: Pid) -> Pid {
+  pid = @next_pid
+  @next_pid += 1
+  born = sampler.now()
+  model = copy (@tasks.get(parent) else Task { parent, born })
+  @tasks[pid] = Task { ..model, parent, born, has_yet_to_exec: true }
+  @show(pid)
+  pid
+}
+
+// `path` is the file's own, or a link's.
+fn Kernel.exec(edit self, pid: Pid, file: Int, path: Str) {
+  @execs += 1
+  @tasks[pid] = Task {
+    ..@tasks[pid],
+    name: path.cut_last('/').1 else path,
+    file,
+    exec_path: path,
+    exec_number: @execs,
+    has_yet_to_exec: false,
+  }
+
+  @show(pid)
+}
+
+fn Kernel.exit(edit self, pid: Pid) {
+  task = @tasks.swap_remove(pid) else panic("it's alive")
+  Fs.write_file("/proc/{pid}/task/{pid}/stat", StatFields { id: pid, flags: 4 }.line())
+  for child in @children_of(pid) {
+    @tasks[child].parent = auditor_pid
+    @show(child)
+  }
+
+  @show_children(pid)
+  @show_children(task.parent)
+}
+
+fn Kernel.move_file(edit self, file: Int, path: Str) {
+  @files[file] = path
+  for pid, _ in @tasks { @show(pid) }
+}
+
+// The first process runs file 0.
+fn launch(path: Str) -> Kernel {
+  var kernel = Kernel {}
+  kernel.exec(kernel.fork(auditor_pid), 0, path)
+  kernel
+}
+
+data Auditor { audit: Audit }
+
+fn Auditor.new(roles: [(Text, Role)]) -> Auditor {
+  Auditor { audit: Audit.new(Policy { grace: 200ms, roles: Map.of_pairs(roles) }, sampler.now()) }
+}
+
+fn Auditor.sweep(edit self) -> Sweep {
+  roots = sampler.read_own_children() else panic("the kernel shows them")
+  found = sampler.sweep(roots, first_pid, [], 0, @audit)
+  @audit.add_sweep(found)
+  found
+}
+
+type Pick = Int where 0 <= it <= 3  // One of the processes that are alive.
+type Slot = Int where 0 <= it <= 1  // One of the two files that are installed.
+
+type Event = fork(Pick) | exit(Pick) | exec(Pick, Slot) | replace(Slot) | move(Slot) | sweep
+
+test "a process has the path that it or its forebear exec'd, whatever has become of the file" (
+  events: [Event; 12],
+) {
+  var kernel = launch("/srv/a"), installed = [0, 1]
+  var auditor = Auditor([("any", Role { name: "*", running: unrestricted })])
+  for at, event in [Event.sweep] + events[..] + [Event.sweep] {
+    pids = kernel.tasks.keys()
+    match event {
+      :fork(pick) => _ = kernel.fork(pids[pick % pids.size])
+      :exit(pick) => if pids.size > 1 { kernel.exit(pids[pick % pids.size]) }
+      :exec(pick, slot) =>
+        kernel.exec(pids[pick % pids.size], installed[slot], kernel.files[installed[slot]])
+      :replace(slot) => {
+        path = copy kernel.files[installed[slot]]
+        kernel.move_file(installed[slot], "{path} (deleted)")
+        installed[slot] = kernel.files.size
+        kernel.files.push(path)
+      }
+      :move(slot) => kernel.move_file(installed[slot], "/old/{at}")
+      :sweep => {}
+    }
+
+    // A path has to be seen to be kept.
+    if event is not :sweep | :exec(_, _) { continue }
+    samples = auditor.sweep().samples
+    expect samples.size == kernel.tasks.size
+    for sample in samples {
+      expect sample.program == kernel.tasks[sample.id.pid].exec_path
+    }
+  }
+}
