@@ -19,6 +19,7 @@
 13. No process passes that was seen breaking its running rules after its own grace period.
 14. If no role has its own `grace_ms`, every process has the policy's, whatever its names and programs.
 15. No process that's running when an audit ends is killed without SIGTERM and two seconds to act on it.
+16. What happens to a program's file never changes the roles or the period of a process already seen running it.
 
 ## Other rules
 - A process has the shortest of its roles' grace periods, and no longer than it would have under the name of its program's file. A role's null `grace_ms` is the same as leaving it out.
@@ -40,7 +41,9 @@
 - The first process is the one that the auditor launched, even if it was never sampled. A process that reuses its ID, or a parent's, isn't taken for it.
 - The service runs in a session of its own, with /dev/null as its input. It may always have /dev/null and the auditor's standard error open, under whatever name that has at the time.
 - Children that the auditor had before the launch, such as a shell's `> >(tee report)`, aren't audited or stopped. Any orphans that they leave are.
-- Paths are compared as /proc shows them: with links resolved, and with " (deleted)" after a file that's been removed.
+- Paths have their links resolved. An open file's is compared as /proc shows it at the time, with " (deleted)" after one that's been removed.
+- An exec gives the path that its file has then. If the file has been removed, as /proc/self/exe may have, it gives the path that the file was seen with before, if any.
+- Where addresses aren't random, an exec can be missed if it's of the same file by another path, with arguments of the same length, and isn't the process's first.
 - A mapping counts as writable and executable only if it's both at once. Two mappings of one file, with one permission each, don't.
 - What's missing or unreadable makes the audit inconclusive, even if the policy wouldn't have restricted it. A violation outranks that.
 - A thread that's exiting, or partway through an exec, isn't observed, but its children are.

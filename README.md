@@ -69,6 +69,8 @@ For an audit with no note, run the auditor from an ordinary root shell: as user 
 
 A role matches by a process's `name`, by its `program`, or by both if it has both. These and `open_files` are exact, unless they end in `*`. A process that matches no role has to meet the rules of every role.
 
+Only an exec gives a process a new program. Until then it keeps the path that it was first seen with, as do the children that it forks, even if the file is replaced, removed or moved.
+
 A process is held to its `startup` rules for its grace period, which is `grace_ms` from its birth, and then to its `running` rules. If `startup` is left out, anything goes during the grace period. Within a stage, a rule that's left out is strict:
 
 | Rule | Default | Meaning |
@@ -195,13 +197,14 @@ For any policy, and any sweeps in order of time:
 
 These rules go by the name and the program's path in each sample, which leaves two ways for a process to pass when it shouldn't:
 - **A rename before the first sample isn't seen.** So a process that's run through a link of another name can gain time by renaming itself at once, up to what the name of its program's file would give.
-- **Any change of path counts as a new program, even without an exec.** If a program's file is replaced or removed, its path gains " (deleted)". A process that's still starting, or is forked later, then loses a role that has the exact path. If a role such as `"/srv/bin/*"` still matches, it gets that role's rules and period alone.
+- **A file that changes before it's seen has only its new path.** If no earlier path was seen, a process has the one that /proc shows, which ends in " (deleted)" if the file was replaced or removed. It then misses a role that has the exact path. If a role such as `"/srv/bin/*"` still matches, it gets that role's rules and period alone.
 
 ## What's only tested
 
 The proofs take a sweep's contents and times as given, and stop at the verdict and the list of inherited restrictions. So these are only tested:
 - Finding every process and thread, reading /proc and the clock, and telling what has exited from what can't be read.
 - Finding whose child each process is, and which one is the first.
+- Telling an exec from a change to a program's file, and so which path each sample has.
 - Which looks become samples, when an exit, an exec, a rename or a failed read cuts across them.
 - Parsing /proc, including the value in a status line, the name that a program's file gives a process, and that an exec leaves a process's time of birth alone.
 - Which open files are left out as the auditor's own, and how many filters are.
@@ -214,4 +217,4 @@ That sweeps come in order of time is checked on every sweep, as the program runs
 
 The scripts in test/ audit real processes, and need Python 3.9 and a static C library. test/capabilities.py also needs CAP_SETPCAP and CAP_NET_RAW, and test/inherited.py needs root with CAP_SETPCAP and CAP_SYS_ADMIN. Each is skipped without them. `stet test` gives its scripts no_new_privs, so test/inherited.py only sees a report with no note when it's run by hand. No script changes the user of the service or the auditor, or has a /proc with hidepid.
 
-src/links.c reads the links in /proc, and calls kcmp. It runs in the auditor's own process, so the proofs depend on its behaving.
+src/links.c reads the links in /proc, identifies a program's file, and calls kcmp. It runs in the auditor's own process, so the proofs depend on its behaving.

@@ -47,6 +47,8 @@ pub fn sample_of(threads: [Thread], age: Duration = 1s, name: Str = "helper") ->
     taken: 1s + age,
     name,
     program: "/bin/service",
+    image: none,
+    has_yet_to_exec: false,
     writable_code: [],
     threads,
     inherited_filters: 0,

@@ -3,8 +3,9 @@ import system { FakeDisk }
 import unix { FakeProcess, Process }
 import ./audit { Audit }
 import ./examples { StatFields, confined_lines }
-import ./links { LinkError, Links }
+import ./links { FileId, LinkError, Links }
 import ./policy { Policy, Role, unrestricted }
+import ./programs { Programs }
 import ./sample { Pid, Sweep }
 import ./sampler
 
@@ -34,6 +35,11 @@ data FakeLinks {}
 FakeLinks is Links {
   fn program(self, pid: Int, thread: Int) -> List<u8> fails LinkError {
     copy Fs.files.get("/proc/{pid}/task/{thread}/exe") else fail LinkError.missing
+  }
+
+  fn program_file(self, pid: Int, thread: Int) -> FileId fails LinkError {
+    digits = Fs.files.get("/proc/{pid}/task/{thread}/inode") else fail LinkError.missing
+    FileId { device: 1, inode: digits.to_u64() else panic("the kernel wrote it") }
   }
 
   fn descriptor(self, _pid: Int, _thread: Int, _number: Int) -> List<u8> fails LinkError {
@@ -72,6 +78,7 @@ fn Kernel.show(self, pid: Pid) {
   Fs.write_file("{folder}/status", confined_lines.join("\n"))
   Fs.write_file("{folder}/maps", "1000-2000 r-xp 0 0:0 0\n")
   Fs.write_file("{folder}/exe", @files[task.file])
+  Fs.write_file("{folder}/inode", "{task.file}")
   Fs.write_file("{folder}/fd/0", "")
   @show_children(pid)
   @show_children(task.parent)
@@ -126,7 +133,7 @@ fn launch(path: Str) -> Kernel {
   kernel
 }
 
-data Auditor { audit: Audit }
+data Auditor { audit: Audit, programs: Programs = Programs() }
 
 fn Auditor.new(roles: [(Text, Role)]) -> Auditor {
   Auditor { audit: Audit.new(Policy { grace: 200ms, roles: Map.of_pairs(roles) }, sampler.now()) }
@@ -134,7 +141,7 @@ fn Auditor.new(roles: [(Text, Role)]) -> Auditor {
 
 fn Auditor.sweep(edit self) -> Sweep {
   roots = sampler.read_own_children() else panic("the kernel shows them")
-  found = sampler.sweep(roots, first_pid, [], 0, @audit)
+  found = sampler.sweep(roots, first_pid, [], 0, @audit, edit @programs)
   @audit.add_sweep(found)
   found
 }

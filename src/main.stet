@@ -7,6 +7,7 @@ import tasks
 import ./audit { Audit }
 import ./history { Verdict }
 import ./policy { Policy }
+import ./programs { Programs }
 import ./report { Report }
 import ./sampler
 import ./service { Service }
@@ -100,13 +101,20 @@ fn watch(
 
   claim Audit.add_sweep.calls.size == sampler.sweep.calls.size
 
-  var is_interrupted = false
+  var programs = Programs(), is_interrupted = false
   loop {
     var next_sweep = sampler.now() + options.interval
     roots = running.roots()
     first = running.first_pid()
     audit.add_sweep(
-      sampler.sweep(roots else [], first, running.bystanders, inherited_filters, audit)
+      sampler.sweep(
+        roots else [],
+        first,
+        running.bystanders,
+        inherited_filters,
+        audit,
+        edit programs,
+      )
     )
     if roots is none { return :service_exited }
     if is_interrupted { return :interrupted }

@@ -1,12 +1,19 @@
 // Reads the formats of /proc, other than a thread's status. Each parser returns none for text that
 // isn't in its format.
-import ./sample { Pid }
+import ./sample { Layout, Pid }
 
-// A thread has left its program if it's exiting, or is partway through an exec.
-pub data Stat { name: Text, parent: Int, born: Duration, has_left: Bool }
+pub data Stat {
+  name: Text,
+  parent: Int,
+  born: Duration,
+  layout: Layout?,
+  has_yet_to_exec: Bool,  // Only a main thread's says this of its process.
+  has_left: Bool,         // It has left its program: it's exiting, or is partway through an exec.
+}
 
 pub const tick = 10ms     // The kernel's USER_HZ is 100.
 const exiting_flag = 0x4  // PF_EXITING, which a zombie has too.
+const forked_flag = 0x40  // PF_FORKNOEXEC.
 
 // Positions among the fields that follow the name.
 const parent_field = 1
@@ -14,6 +21,7 @@ const flags_field = 6
 const start_time_field = 19
 const code_start_field = 23
 const code_end_field = 24
+const stack_start_field = 25
 const environment_end_field = 48
 
 pub fn parse_stat(text: [u8]) -> Stat? {
@@ -26,13 +34,24 @@ pub fn parse_stat(text: [u8]) -> Stat? {
   ticks = try (try fields.get(start_time_field)).parse_digits(10)
   code_start = try (try fields.get(code_start_field)).to_u64()
   code_end = try (try fields.get(code_end_field)).to_u64()
+  stack_start = try (try fields.get(stack_start_field)).to_u64()
   environment_end = try (try fields.get(environment_end_field)).to_u64()
 
   // An exec sets these last. A program's file can put its code at 0, but not its environment. A
   // reader that may not see them gets 0 for the environment, but 1 for the code.
   is_in_exec = code_start == 0 and code_end == 0 and environment_end == 0
-  has_left = (flags & exiting_flag) != 0 or is_in_exec
-  Stat { name: name.utf8_lossy(), parent, born: tick * ticks, has_left }
+  Stat {
+    name: name.utf8_lossy(),
+    parent,
+    born: tick * ticks,
+    layout: if environment_end == 0 {
+      none
+    } else {
+      Layout { code_start, stack_start, environment_end }
+    },
+    has_yet_to_exec: (flags & forked_flag) != 0,
+    has_left: (flags & exiting_flag) != 0 or is_in_exec,
+  }
 }
 
 pub fn parse_pid(digits: [u8]) -> Pid? { Pid.of(try digits.parse_digits(10)) }

@@ -5,13 +5,16 @@ fn stat_line(name: Str, flags: Int, code: Str = "4096 8192", environment_end: u6
 
 test "a name can't change the other fields of stat" {
   name = each("cat", "", "a) Z 1 (b", ") 4 4 4 4 4 4 4", "a\nb")
+  layout = Layout { code_start: 4096, stack_start: 0, environment_end: 9 }
   expect parse_stat(stat_line(name, 4194560))
-    == Stat { name, parent: 1, born: 12340ms, has_left: false }
+    == Stat { name, parent: 1, born: 12340ms, layout, has_yet_to_exec: false, has_left: false }
+  expect parse_stat(stat_line(name, 4194624))?.has_yet_to_exec == true
   expect parse_stat(stat_line(name, 4194564))?.has_left == true
 }
 
 expect parse_stat(stat_line("in-exec", 0, "0 0", environment_end: 0))?.has_left == true
 expect parse_stat(stat_line("undumpable", 0, "1 1"))?.has_left == false
+expect parse_stat(stat_line("undumpable", 0, "1 1", environment_end: 0))?.layout is none
 expect parse_stat(each("", "7 (cat", "7 (cat) S 1 7")) is none
 expect parse_pids("12 7 ") == [12, 7]
 expect parse_pids(each("0", "1 x")) is none
@@ -27,8 +30,18 @@ test "reads a stat that a kernel wrote" {
     16781312 2 0 0 0 17 0 0 0 0 0 0 94582933183920 94582933184536 94583693611008
     140731182262304 140731182262347 140731182262347 140731182264271 0
     """
-  expect parse_stat(line.replace("\n", " "))
-    == Stat { name: "python3", parent: 26788, born: 476030ms, has_left: false }
+  expect parse_stat(line.replace("\n", " ")) == Stat {
+    name: "python3",
+    parent: 26788,
+    born: 476030ms,
+    layout: Layout {
+      code_start: 94582933172224,
+      stack_start: 140731182253536,
+      environment_end: 140731182264271,
+    },
+    has_yet_to_exec: false,
+    has_left: false,
+  }
 }
 
 test "finds the mappings that are both writable and executable" {

@@ -1,5 +1,6 @@
 // What one look at a process found. Times count from the machine's boot, as the kernel's do.
 // An optional field is none if it couldn't be read.
+import ./links { FileId }
 import ./status { Status }
 
 pub type Pid = Int where it > 0
@@ -9,6 +10,12 @@ pub data ProcessId { pid: Pid, born: Duration }
 
 // Whose child a process was when it was found. The auditor launches the first, and adopts orphans.
 pub type Origin = launched | child_of(ProcessId) | orphaned
+
+// Where an exec put a program's code, its stack and the end of its environment.
+pub data Layout { code_start: u64, stack_start: u64, environment_end: u64 }
+
+// A fork copies this and an exec replaces it, but nothing that's done to the file changes it.
+pub data Image { layout: Layout, file: FileId? }
 
 pub data Thread {
   id: Pid,
@@ -24,6 +31,8 @@ pub data Sample {
   taken: Duration,
   name: Text,
   program: Text?,
+  image: Image?,
+  has_yet_to_exec: Bool,
   writable_code: List<Text>?,  // What's behind each mapping that's writable and executable.
   threads: List<Thread>,
   inherited_filters: u32,  // The seccomp filters that the service got from the auditor.

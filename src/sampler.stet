@@ -6,11 +6,15 @@ import unix { Process }
 import ./audit { Audit }
 import ./links { LinkError, Links }
 import ./proc_text { Stat }
-import ./sample { Origin, Pid, ProcessId, Sample, Sweep, Thread }
+import ./programs { Programs }
+import ./sample { Image, Origin, Pid, ProcessId, Sample, Sweep, Thread }
 import ./status { Status }
 
 // A process that has been listed, and is yet to be sampled.
 data Child { pid: Pid, origin: Origin }
+
+// How a process was when a look at it began.
+data Opening { id: ProcessId, taken: Duration, stat: Stat, image: Image?, program: Text? }
 
 // What all the threads of a process share.
 data Memory { program: Text?, writable_code: List<Text>? }
@@ -74,6 +78,7 @@ pub fn sweep(
   bystanders: [Pid],
   inherited_filters: u32,
   audit: Audit,
+  edit programs: Programs,
 ) -> Sweep {
   var outcomes = Map<Pid, Outcome>()
   var parents = sample_trees(own_children(roots, first), inherited_filters, audit, edit outcomes)
@@ -91,7 +96,7 @@ pub fn sweep(
   var samples = List<Sample>(), hidden = List<Pid>()
   for pid, outcome in outcomes {
     match outcome {
-      :sampled(sample) => samples.push(sample)
+      :sampled(sample) => samples.push(programs.follow(sample))
       :hidden => hidden.push(pid)
       :left => {}
     }
@@ -145,15 +150,21 @@ fn sample_steadily(
 ) -> Outcome {
   var latest = Outcome.hidden
   for _ in 0..attempts {
-    program_before = find_program(pid)
-    match take_look(pid, origin, inherited_filters, edit children) {
+    opening = open_look(pid) else {
+      // With hidepid, /proc says that a process is missing, when it only won't show it.
+      if not Process.is_alive(pid) { return :left }
+      latest = :hidden
+      continue
+    }
+
+    match take_look(opening, origin, inherited_filters, edit children) {
       :taken(sample) => {
-        if is_steady(sample, program_before) { return :sampled(sample) }
-        if audit.is_damning(sample) { return :sampled(as_it_began(sample, program_before)) }
+        if is_steady(sample, opening) { return :sampled(sample) }
+        if audit.is_damning(sample) { return :sampled(as_it_began(sample, opening)) }
         latest = :sampled(sample)
       }
       :cut_short(sample) if audit.is_damning(sample) =>
-        return :sampled(as_it_began(sample, program_before))
+        return :sampled(as_it_began(sample, opening))
       :cut_short(_) | :gone => return :left
       :hidden => latest = :hidden
     }
@@ -162,21 +173,39 @@ fn sample_steadily(
   latest
 }
 
-fn is_steady(sample: Sample, program_before: Text?) -> Bool {
+fn is_steady(sample: Sample, opening: Opening) -> Bool {
   pid = sample.id.pid
-  is_whole(sample) and sample.program == program_before and read_stat(pid, pid)?.name == sample.name
+  is_whole(sample)
+    and sample.program == opening.program
+    and read_stat(pid, pid) is some(stat)
+    and stat.name == sample.name
+    and stat.has_yet_to_exec == sample.has_yet_to_exec
+    and (stat.layout is none or stat.layout == opening.stat.layout)
 }
 
 // The name is from the start of the look, so it goes with the program from then.
-fn as_it_began(sample: Sample, program_before: Text?) -> Sample {
-  Sample { ..sample, program: program_before else sample.program }
+fn as_it_began(sample: Sample, opening: Opening) -> Sample {
+  Sample { ..sample, program: opening.program else sample.program }
 }
 
-// The main thread shows no program once it has exited, though the others may run on.
-fn find_program(pid: Pid) -> Text? {
-  if read_program(pid, pid) is some(program) { return program }
-  ids = list_threads(pid) catch _ { return none }
-  read_program(pid, try ids.first_where(id => id != pid))
+fn open_look(pid: Pid) -> Opening? {
+  // The time comes first, so that what was read during startup is never judged as if it were later.
+  taken = now()
+  stat = try read_stat(pid, pid)
+  (image, program) = find_program(pid, stat)
+  Opening { id: ProcessId { pid, born: stat.born }, taken, stat, image, program }
+}
+
+// The image is read before the path, so that an exec can't leave a new image with the old path.
+fn find_program(pid: Pid, stat: Stat) -> (Image?, Text?) {
+  image = read_image(pid, pid, stat)
+  if read_program(pid, pid) is some(program) { return (image, program) }
+
+  // The main thread shows no program once it has exited, though the others may run on.
+  ids = list_threads(pid) catch _ { return (none, none) }
+  id = ids.first_where(other => other != pid) else return (none, none)
+  other_stat = read_stat(pid, id) else return (none, none)
+  (read_image(pid, id, other_stat), read_program(pid, id))
 }
 
 fn is_whole(sample: Sample) -> Bool {
@@ -185,19 +214,22 @@ fn is_whole(sample: Sample) -> Bool {
     and sample.threads.all(thread => was_read(thread))
 }
 
-fn take_look(pid: Pid, origin: Origin, inherited_filters: u32, edit children: List<Child>) -> Look {
-  // The time comes first, so that what was read during startup is never judged as if it were later.
-  taken = now()
-  stat = read_stat(pid, pid) else return hidden_or_gone(pid)
-  id = ProcessId { pid, born: stat.born }
-  (threads, memory, is_alive) = read_threads(id, edit children) catch _ { return :hidden }
+fn take_look(
+  opening: Opening,
+  origin: Origin,
+  inherited_filters: u32,
+  edit children: List<Child>,
+) -> Look {
+  (threads, memory, is_alive) = read_threads(opening.id, edit children) catch _ { return :hidden }
 
   sample = Sample {
-    id,
+    id: opening.id,
     origin,
-    taken,
-    name: stat.name,
+    taken: opening.taken,
+    name: opening.stat.name,
     program: memory.program,
+    image: opening.image,
+    has_yet_to_exec: opening.stat.has_yet_to_exec,
     writable_code: memory.writable_code,
     threads,
     inherited_filters,
@@ -210,11 +242,6 @@ fn take_look(pid: Pid, origin: Origin, inherited_filters: u32, edit children: Li
   } else {
     :cut_short(sample)
   }
-}
-
-// With hidepid, /proc says that a process is missing, when it only won't show it.
-fn hidden_or_gone(pid: Pid) -> Look {
-  if Process.is_alive(pid) { :hidden } else { :gone }
 }
 
 // Also says whether any thread has yet to leave. The memory is read through one that's still alive
@@ -305,6 +332,12 @@ fn read_writable_code(pid: Pid, id: Pid) -> List<Text>? {
 
 fn read_program(pid: Pid, id: Pid) -> Text? {
   Links.program(pid, id).utf8_lossy() catch _ { return none }
+}
+
+fn read_image(pid: Pid, id: Pid, stat: Stat) -> Image? {
+  layout = try stat.layout
+  file = some(Links.program_file(pid, id)) catch _ { none }
+  Image { layout, file }
 }
 
 // Threads nearly always share one table, which is too slow to read again for each of them.

@@ -3,6 +3,7 @@ import unix { FakeProcess }
 import ./audit { Audit }
 import ./examples { StatFields, confined_lines }
 import ./history { Verdict }
+import ./links { FileId }
 import ./policy { Policy, Role, Rules, unrestricted }
 import ./report
 import ./timelines { child_of }
@@ -76,6 +77,10 @@ FakeLinks is Links {
     copy @running.bytes
   }
 
+  fn program_file(self, _pid: Int, _thread: Int) -> FileId fails LinkError {
+    FileId { device: 1, inode: if @running == "/bin/service" { 1 } else { 2 } }
+  }
+
   fn share_descriptors(self, thread: Int, other: Int) -> Bool {
     @table_of(thread) == @table_of(other)
   }
@@ -118,10 +123,17 @@ fn add_thread(pid: Pid, id: Pid, children: Str = "", is_zombie: Bool = false) {
   Fs.write_file("{folder}/children", children)
 }
 
-fn sweep_from(roots: [Pid]) -> Sweep { sweep(roots, 10, [], 0, audit_under(unrestricted)) }
+fn sweep_from(roots: [Pid], first: Pid? = 10, inherited_filters: u32 = 0) -> Sweep {
+  var programs = Programs()
+  sweep(roots, first, [], inherited_filters, audit_under(unrestricted), edit programs)
+}
+
 fn threads_of(pid: Pid) -> List<Thread> { sweep_from([pid]).samples[0].threads }
 
-fn sweep_into(edit audit: Audit) { audit.add_sweep(sweep([10], 10, [], 0, audit)) }
+fn sweep_into(edit audit: Audit) {
+  var programs = Programs()
+  audit.add_sweep(sweep([10], 10, [], 0, audit, edit programs))
+}
 
 fn audit_under(rules: Rules) -> Audit {
   roles: Map<Text, Role> = Map.of_pairs([("helper", Role { name: "helper", running: rules })])
@@ -310,7 +322,7 @@ test "a sample that overlaps a rename is taken again" {
   add_thread(10, 10)
   Links.meanwhile = :rename
   name = sweep_from([10]).samples[0].name
-  expect name == "helper-{Links.reads - 1}" and name != "helper-1"
+  expect name == "helper-{Links.reads - 2}" and Links.reads > 2
 }
 
 test "a process whose threads are replaced faster than they're read is a doubt, and not gone" {
@@ -350,7 +362,7 @@ test "only /dev/null and the auditor's own standard error are left out of the op
   }
 
   inherited = read_own_status().filters else panic("the auditor's status was written above")
-  sample = sweep([10], 10, [], inherited, audit_under(unrestricted)).samples[0]
+  sample = sweep_from([10], inherited_filters: inherited).samples[0]
   expect sample.threads[0].open_files
     == [name, "/dev/nullb0", "anon_inode:[io_uring]", "/key (deleted)"]
   expect sample.inherited_filters == 1
@@ -492,7 +504,7 @@ test "a child's parent is the process whose thread has it, and only one process 
   add_thread(40, 40)
   add_thread(4242, 4242, "10 40 ")
   (first, origin) = each<(Pid?, Origin)>((10, :launched), (none, :orphaned))
-  expect origins(sweep([each(10, 40)], first, [], 0, audit_under(unrestricted)))
+  expect origins(sweep_from([each(10, 40)], first))
     == [(10, origin), (20, child_of(10, 30ms)), (30, child_of(20)), (40, :orphaned)]
 }
 

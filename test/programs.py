@@ -86,6 +86,19 @@ class Programs(unittest.TestCase):
                 report = run("passed", steps, "bin/indexer")
                 self.assertEqual(report["processes"][0]["program"], f"{BIN}/{name}")
 
+    def test_exec_is_seen_where_addresses_are_not_random(self):
+        wrapper = ["./subject", "fixed-addresses", "exec"]
+
+        # The shell's loop gives each the same arguments, and so the same addresses.
+        script = 'for name in indexer encoder decoder; do bin/$name "$@" & done; wait'
+        roles = {"any": {"name": "*", "running": ANYTHING}}
+        install()
+        launch, steps = ["sh", "-c", script, "sh"], "sleep 300 fork [ sleep 300 ] wait"
+        report = audit("passed", steps, launch=launch, roles=roles, wrapper=wrapper)
+        seen = [(process["name"], process["program"]) for process in report["processes"][1:]]
+        expected = [(name, f"{BIN}/{name}") for name in ("indexer", "encoder", "decoder")]
+        self.assertCountEqual(seen, expected * 2)
+
 
 build_subject()
 unittest.main()

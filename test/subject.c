@@ -16,6 +16,7 @@
 #include <stdlib.h>
 #include <string.h>
 #include <sys/mman.h>
+#include <sys/personality.h>
 #include <sys/prctl.h>
 #include <sys/socket.h>
 #include <sys/stat.h>
@@ -133,6 +134,7 @@ static void *run(void *steps) {
     else if (!strcmp(*step, "relay")) relay(atoi(*++step));
     else if (!strcmp(*step, "open")) CHECK(open(*++step, O_RDONLY | O_CLOEXEC));
     else if (!strcmp(*step, "remove")) CHECK(unlink(*++step));
+    else if (!strcmp(*step, "fixed-addresses")) CHECK(personality(ADDR_NO_RANDOMIZE));
     else if (!strcmp(*step, "descend")) CHECK(mkdir(*++step, 0700)), CHECK(chdir(*step));
     else if (!strcmp(*step, "socket")) CHECK(socket(AF_UNIX, SOCK_STREAM, 0));
     else if (!strcmp(*step, "pipe")) CHECK(pipe2((int[2]){0}, O_CLOEXEC));
