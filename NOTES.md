@@ -1,11 +1,11 @@
 # Notes
 
 ## Open questions about the spec
-- Should a name alone ever earn a longer grace period? A role's `grace_ms` would let a process gain time by taking a slower role's name, which rule 2 forbids, so for now it can't. A rename can come before the first sample, so the only name that's trusted is that of the program's file. The cost is that a script, or a program run through a link of another name, looks renamed too, and may get less than its role's period. A role that matches by `program` alone avoids that.
+None.
 
 ## Rules that must always hold
 1. A process passes only if every thread that was observed met its policy, every time.
-2. A process never gets more startup time by renaming itself.
+2. A process never gets more startup time by renaming itself. The limit is that a later process's first name may never be seen, and nor may the name that an exec gives the first process. There, the name of the program's file stands in for it.
 3. A process that matches no role gets away with nothing that any role forbids.
 4. A status field that's missing, or anything else that couldn't be read, never counts as a pass.
 5. The service passes only if every process that was observed passes, however it's descended from the service.
@@ -23,7 +23,8 @@
 
 ## Other rules
 - A process has the shortest of its roles' grace periods, and no longer than it would have under the name of its program's file. A role's null `grace_ms` is the same as leaving it out.
-- That period can shrink at any sample. It only grows when the process shows a new program, and was still in its grace period at the sample before. A program that can't be read isn't a new one.
+- The first process's launch name is the last part of the PROGRAM argument, cut to 15 bytes. To tell whether it exec'd before it was sampled, the auditor reads the exec's path from its memory. If that's refused, or the path ends in the same name, it counts as not having exec'd.
+- A period can shrink at any sample. It only grows when the process shows a new program, and was still in its grace period at the sample before. A program that can't be read isn't a new one.
 - Each sample is judged by the period that the process had then, so a later change neither excuses nor condemns it.
 - A process of unknown role has to meet the rules of all the roles at once.
 - A process that ends during its grace period passes only if it met its running rules when it was last seen. Otherwise the audit is inconclusive.

@@ -120,7 +120,9 @@ A role's `grace_ms` may be longer or shorter than the policy's, or 0. If it's le
 | Has been seen past its period | No more time, whatever it becomes |
 | Renames itself | Its new roles' period if that's shorter, and never a longer one |
 
-**Match a slow role by `program` alone.** A process can rename itself before it's first sampled, so it never gets longer than it would under the name of its program's file. If the slow role had `"name": "indexer"` in place of its program, a file called indexer would get 1500 ms. But a process that only took that name would get 200, and so would a script or a link called indexer, whose program is another file.
+**Match a slow role by `program` alone.** A name alone never earns a longer period. A process can rename itself before it's first sampled, so it never gets longer than it would under the name of its program's file. Until it execs, the first process also gets no longer than it would under the name that it was launched by.
+
+The cost is that a process that names itself may get the shortest period of any role, even of one that it has nothing to do with. That happens whenever its file's name, or the name that it was launched by, would match no role. If the slow role had `"name": "indexer"` in place of its program, a file called indexer would get 1500 ms. But a process that only took that name would get 200, and so would a script or a link called indexer, whose program is another file.
 
 A process's own period decides its stage, the doubt if it ends early, `max_running` and `may_start`. The JSON report gives each process's `"grace_ms"`: the period that it was held to at its last sample, rounded down to a whole millisecond.
 
@@ -183,7 +185,7 @@ For any policy, and any sweeps in order of time:
 - A process passes exactly when every thread in every sample met the rules of its roles and stage, its last sample met its running rules, it was never over a limit, and its parent may start it. Who is over a limit, and whom a parent may start, are as described above, even if the parent has exited or was never sampled.
 - In each sample, a process is in its grace period exactly if its age is less than the period that it has then. No process passes that broke its running rules in a sample after that.
 - That period follows the table above, for the names and programs that were sampled. It never grows while the program stays the same, or once it has been seen to end.
-- When a new program is seen during startup, the period is no longer than the name of its file would give.
+- When a new program is seen during startup, the period is no longer than the name of its file would give. Nor is the first process's longer than its launch name would give.
 - If no role has its own `grace_ms`, every process has the policy's in every sample.
 - A process is held to the roles that it matches, or to every role if it matches none. It also keeps those that it had in any sample after its grace period, and has no others.
 - A pattern matches just as described above, and a list of capabilities allows just those that it names.
@@ -196,7 +198,7 @@ For any policy, and any sweeps in order of time:
 - The report lists a restriction as inherited exactly when some role's running rules restrict it, and the auditor's own status shows that it meets that rule. The list has no effect on the verdict.
 
 These rules go by the name and the program's path in each sample, which leaves two ways for a process to pass when it shouldn't:
-- **A rename before the first sample isn't seen.** So a process that's run through a link of another name can gain time by renaming itself at once, up to what the name of its program's file would give.
+- **A later process's first name may never be seen.** So a child that's run through a link of another name can gain time by renaming itself at once, up to what the name of its program's file would give. So can the first process, once it has exec'd.
 - **A file that changes before it's seen has only its new path.** If no earlier path was seen, a process has the one that /proc shows, which ends in " (deleted)" if the file was replaced or removed. It then misses a role that has the exact path. If a role such as `"/srv/bin/*"` still matches, it gets that role's rules and period alone.
 
 ## What's only tested
@@ -204,7 +206,7 @@ These rules go by the name and the program's path in each sample, which leaves t
 The proofs take a sweep's contents and times as given, and stop at the verdict and the list of inherited restrictions. So these are only tested:
 - Finding every process and thread, reading /proc and the clock, and telling what has exited from what can't be read.
 - Finding whose child each process is, and which one is the first.
-- Telling an exec from a change to a program's file, and so which path each sample has.
+- Telling an exec from a change to a program's file, and so which path each sample has, and whether the first process still has its launch name.
 - Which looks become samples, when an exit, an exec, a rename or a failed read cuts across them.
 - Parsing /proc, including the value in a status line, the name that a program's file gives a process, and that an exec leaves a process's time of birth alone.
 - Which open files are left out as the auditor's own, and how many filters are.

@@ -46,6 +46,7 @@ pub fn sample_of(threads: [Thread], age: Duration = 1s, name: Str = "helper") ->
     origin: :launched,
     taken: 1s + age,
     name,
+    launch_name: none,
     program: "/bin/service",
     image: none,
     has_yet_to_exec: false,

@@ -53,9 +53,11 @@ spec fn meets_roles(policy: Policy, roles: Set<Text>, stage: Stage, sample: Samp
 
 spec fn age_at(sample: Sample) -> Duration { sample.taken - sample.id.born }
 
-// Whether its period would be over at this age, under the name of its program's file.
-spec fn program_has_run_out(policy: Policy, sample: Sample, age: Duration) -> Bool {
-  sample.program is some(path) and policy.has_run_out(name_at_exec(path), sample.program, age)
+// Whether its period would be over at this age, under the name of its program's file or the name
+// that it was launched by.
+spec fn first_name_has_run_out(policy: Policy, sample: Sample, age: Duration) -> Bool {
+  (sample.program is some(path) and policy.has_run_out(name_at_exec(path), sample.program, age))
+    or (sample.launch_name is some(name) and policy.has_run_out(name, sample.program, age))
 }
 
 // The least that a pass says of each sample, whatever came before it. What came before can only
@@ -88,7 +90,7 @@ spec fn is_out_of_time(policy: Policy, samples: [Sample], age: Duration) -> Bool
       and not is_out_of_time(policy, earlier, age_at(previous)))
   policy.has_run_out(latest.name, latest.program, age)
     or if starts_afresh {
-      program_has_run_out(policy, latest, age)
+      first_name_has_run_out(policy, latest, age)
     } else {
       is_out_of_time(policy, earlier, age)
     }
@@ -184,7 +186,7 @@ spec fn History.has_next_grace(self, previous: History, policy: Policy, sample: 
       (age >= @grace)
         == (policy.has_run_out(sample.name, sample.program, age)
           or if starts_afresh {
-            program_has_run_out(policy, sample, age)
+            first_name_has_run_out(policy, sample, age)
           } else {
             age >= previous.grace
           })
@@ -284,8 +286,13 @@ fn History.next_grace(self, policy: Policy, sample: Sample) -> Duration {
   if not starts_afresh { return min(by_roles, @grace) }
 
   // It may have renamed itself already, since a service often does that first.
-  program = sample.program else return by_roles
-  min(by_roles, policy.grace_for(name_at_exec(program), sample.program))
+  var grace = by_roles
+  if sample.program is some(path) {
+    grace = min(grace, policy.grace_for(name_at_exec(path), sample.program))
+  }
+
+  if sample.launch_name is some(name) { grace = min(grace, policy.grace_for(name, sample.program)) }
+  grace
 }
 
 fn sightings(policy: Policy, roles: Set<Text>, stage: Stage, sample: Sample) -> List<Sighting> {

@@ -105,7 +105,7 @@ fn watch(
   loop {
     var next_sweep = sampler.now() + options.interval
     roots = running.roots()
-    first = running.first_pid()
+    first = running.first()
     audit.add_sweep(
       sampler.sweep(
         roots else [],

@@ -201,11 +201,14 @@ pub fn Policy.grace_for(self, name: Str, program: Text?) -> Duration {
 
 pub fn Policy.role_grace(self, role: Role) -> Duration { role.grace else @grace }
 
-// The name that an exec of this file gives a process, before it can choose another.
-pub fn name_at_exec(program: Str) -> Text {
-  (whole, last_part) = program.trim_suffix(" (deleted)").cut_last('/')
+// The name that an exec of this path gives a process, before it can choose another.
+pub fn name_by_path(path: Str) -> Text {
+  (whole, last_part) = path.cut_last('/')
   (last_part else whole).bytes.first_items(max_name_bytes).utf8_lossy()
 }
+
+// The same, for a program as /proc shows it.
+pub fn name_at_exec(program: Str) -> Text { name_by_path(program.trim_suffix(" (deleted)")) }
 
 pub fn stage_at(age: Duration, grace: Duration) -> Stage {
   if age < grace { :startup } else { :running }

@@ -4,7 +4,7 @@ import ./links { FileId }
 import ./sample { Image, ProcessId, Sample }
 
 // What a process was running when it was first seen, or first seen after an exec.
-data Program { path: Text, image: Image, has_yet_to_exec: Bool }
+data Program { path: Text, image: Image, has_yet_to_exec: Bool, launch_name: Text? }
 
 pub type Programs {
   by_process: Map<ProcessId, Program> = Map(),
@@ -14,23 +14,40 @@ pub type Programs {
 
 pub fn Programs.new() -> Programs { Programs {} }
 
-// Returns the sample, with the path that its program was first seen with.
+// Returns the sample, with the path that its program was first seen with. Once an exec has been
+// seen, it has no launch name.
 pub fn Programs.follow(edit self, take sample: Sample) -> Sample {
   // The sample changes in no other way, and a program that can't be read stays a doubt.
-  claim identical(result, Sample { ..old sample, program: result.program })
+  claim identical(result, Sample {
+    ..old sample,
+    program: result.program,
+    launch_name: result.launch_name,
+  })
+
   claim (result.program is none) == (old sample.program is none)
 
   shown = sample.program else return sample
-  if @by_process.get(sample.id) is some(known) and not known.is_replaced_in(sample) {
-    return Sample { ..sample, program: known.path }
+  var launch_name = sample.launch_name
+  if @by_process.get(sample.id) is some(known) {
+    if not known.is_replaced_in(sample) {
+      return Sample { ..sample, program: known.path, launch_name: known.launch_name }
+    }
+
+    launch_name = none
   }
 
-  image = sample.image else return sample
+  image = sample.image else return Sample { ..sample, launch_name }
   path = @inherited_path(sample, image) else @path_before_removal(image, shown)
-  @by_process[sample.id] = Program { path, image, has_yet_to_exec: sample.has_yet_to_exec }
+  @by_process[sample.id] = Program {
+    path,
+    image,
+    has_yet_to_exec: sample.has_yet_to_exec,
+    launch_name,
+  }
+
   @by_image[image] = path
   @by_file.add((image.file, path))
-  Sample { ..sample, program: path }
+  Sample { ..sample, program: path, launch_name }
 }
 
 fn Program.is_replaced_in(self, sample: Sample) -> Bool {

@@ -46,3 +46,10 @@ test "a file that was removed before it was seen has the path that /proc shows" 
   expect paths([running(2, "/a", 12), each(running(1, "/a (deleted)"), forked("/a (deleted)"))])
     == ["/a", "/a (deleted)"]
 }
+
+test "a launch name lasts until an exec is seen, even if the sampler can't tell" {
+  var programs = Programs()
+  samples = [running(1, "/a"), running(1, "/moved"), running(2, "/b"), running(2, "/b")]
+  expect samples.map(sample => programs.follow(Sample { ..sample, launch_name: "dec" }).launch_name)
+    == ["dec", "dec", none, none]
+}

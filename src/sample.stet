@@ -30,6 +30,7 @@ pub data Sample {
   origin: Origin,
   taken: Duration,
   name: Text,
+  launch_name: Text?,  // The name that the first process began with, until it execs.
   program: Text?,
   image: Image?,
   has_yet_to_exec: Bool,

@@ -123,7 +123,9 @@ fn add_thread(pid: Pid, id: Pid, children: Str = "", is_zombie: Bool = false) {
   Fs.write_file("{folder}/children", children)
 }
 
-fn sweep_from(roots: [Pid], first: Pid? = 10, inherited_filters: u32 = 0) -> Sweep {
+const launch = Launch { pid: 10, name: "helper" }
+
+fn sweep_from(roots: [Pid], first: Launch? = launch, inherited_filters: u32 = 0) -> Sweep {
   var programs = Programs()
   sweep(roots, first, [], inherited_filters, audit_under(unrestricted), edit programs)
 }
@@ -132,7 +134,7 @@ fn threads_of(pid: Pid) -> List<Thread> { sweep_from([pid]).samples[0].threads }
 
 fn sweep_into(edit audit: Audit) {
   var programs = Programs()
-  audit.add_sweep(sweep([10], 10, [], 0, audit, edit programs))
+  audit.add_sweep(sweep([10], launch, [], 0, audit, edit programs))
 }
 
 fn audit_under(rules: Rules) -> Audit {
@@ -503,7 +505,7 @@ test "a child's parent is the process whose thread has it, and only one process 
   add_thread(30, 30)
   add_thread(40, 40)
   add_thread(4242, 4242, "10 40 ")
-  (first, origin) = each<(Pid?, Origin)>((10, :launched), (none, :orphaned))
+  (first, origin) = each<(Launch?, Origin)>((launch, :launched), (none, :orphaned))
   expect origins(sweep_from([each(10, 40)], first))
     == [(10, origin), (20, child_of(10, 30ms)), (30, child_of(20)), (40, :orphaned)]
 }
@@ -516,4 +518,16 @@ test "a child that moves before it's listed is put down to whoever adopted it" {
   (heir, origin) = each((4242, Origin.orphaned), (10, child_of(10)))
   Links.changes = [(1, :exit((20, 20), (heir, heir)))]
   expect origins(sweep_from([10])) == [(10, :launched), (30, origin)]
+}
+
+test "the first process has its launch name, unless its memory shows that it exec'd another" {
+  add_thread(10, 10, "20 ")
+  add_thread(20, 20)
+  (path, expected) =
+    each<(Text, Text?)>(("/bin/helper", "helper"), ("", "helper"), ("./other", none))
+  memory = "/proc/10/task/10/mem"
+  Fs.write_file(memory, "{"=".repeat(100)}{path}\0after")
+  expect sweep_from([10]).samples.map(sample => sample.launch_name) == [expected, none]
+  Fs.denied = [memory]
+  expect sweep_from([10]).samples[0].launch_name == "helper"
 }

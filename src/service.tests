@@ -20,7 +20,7 @@ fn launch_daemon() -> Service {
   Process.live_pids = [5, 77, 78]
   command = exec.any_program("daemon", [])
   :started(child) = exec.start(command, exec.Start {}) else fail error.other("it didn't start")
-  Service { child, bystanders: [5] }
+  Service { child, name: "daemon", bystanders: [5] }
 }
 
 fn signals_sent() -> List<(Int, SignalKind)> {
@@ -36,9 +36,9 @@ test "the service has ended once only bystanders are left" {
 
 test "a process that reuses the first one's ID isn't taken for it" {
   var running = launch_daemon()
-  expect running.first_pid() == Exec.pid(running.child)
+  expect running.first()?.pid == Exec.pid(running.child)
   _ = running.roots()
-  expect running.exit is not none and running.first_pid() is none
+  expect running.exit is not none and running.first() is none
 }
 
 test "a process that reuses a bystander's ID is audited" {
@@ -102,7 +102,7 @@ test "the first process's group is asked, and has its time, even if /proc can't 
   :started(child) = exec.start(exec.any_program("server", []), exec.Start { group: :new_session })
     else panic("it's registered")
   began = sampler.now()
-  Service { child, bystanders: [] }.stop()
+  Service { child, name: "server", bystanders: [] }.stop()
   expect Exec.signals.first() == :term and sampler.now() >= began + 2s and Log.lines.size == 1
 }
 
