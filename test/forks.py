@@ -1,0 +1,54 @@
+#!/usr/bin/env python3
+"""Audits a real supervisor with no grace period, whose children are seen before they exec."""
+import os
+import shutil
+import unittest
+
+from auditing import ANYTHING, HARDENED, audit, build_subject
+
+
+def role(file, running, **fields):
+    return {"program": os.path.realpath(file), "running": running, **fields}
+
+
+ROLES = {
+    "supervisor": role("subject", ANYTHING, grace_ms=0, max_running=1),
+    "decoder": role("decoder", HARDENED),
+    "indexer": role("indexer", HARDENED, grace_ms=1500),
+}
+
+
+def children(verdict, steps, roles=ROLES):
+    # The policy's period is long enough for a decoder on a busy machine.
+    return audit(verdict, steps, grace_ms=600, roles=roles)["processes"][1:]
+
+
+def indexer(execs_at):
+    slowly = f"sleep {1000 - execs_at} harden sleep 700"
+    return f"sleep 20 fork [ sleep {execs_at} exec ./indexer {slowly} ] wait"
+
+
+class Forks(unittest.TestCase):
+    def test_sound_decoders_all_pass(self):
+        for pause in 0, 3:
+            with self.subTest(pause):
+                decoder = f"fork [ sleep {pause} exec ./decoder sleep 50 harden sleep 700 ] sleep 7"
+                decoders = children("passed", " ".join([decoder] * 200 + ["wait"] * 200))
+                self.assertEqual([child["roles"] for child in decoders], [["decoder"]] * 200)
+
+    def test_child_that_execs_promptly(self):
+        (child,) = children("passed", indexer(50))
+        self.assertEqual((child["roles"], child["grace_ms"]), (["indexer"], 1500))
+
+    def test_child_that_execs_late(self):
+        (child,) = children("failed", indexer(300))
+        self.assertEqual((child["roles"], child["grace_ms"]), (["supervisor", "indexer"], 0))
+        over = child["findings"][-1]
+        self.assertEqual(over["problem"], "is over the limit of 1 for role supervisor")
+        self.assertTrue(110 <= over["first_seen_ms"] < 300, over)
+
+
+build_subject()
+for name in "indexer", "decoder":
+    shutil.copy("subject", name)
+unittest.main()
