@@ -3,7 +3,7 @@ import ./examples { confined, loose, sample_of, thread_with }
 import ./history { History }
 import ./policy { Policy, Role, Rules, unrestricted }
 import ./report { Report }
-import ./sample { Pid, Sample }
+import ./sample { Pid, ProcessId, Sample }
 import ./timelines { Span, child_of, findings, process, report_on, verdicts }
 
 const supervisor = Role { program: "/srv/supervisor", running: unrestricted }
@@ -111,11 +111,64 @@ test "the report rounds a period down" {
   expect periods(supervising([], policy)) == [shown]
 }
 
+type Millis = Int where 0 <= it <= 300
+
+// Process 11 is first sampled at `from`.
+fn forked(
+  born: Duration,
+  execs_at: Duration,
+  restricts_at: Duration,
+  from: Duration,
+) -> List<Span> {
+  decoding = Span { ..unconfined(11, "decoder"), id: ProcessId { pid: 11, born } }
+  waiting = Span {
+    ..decoding,
+    name: "supervisor",
+    program: "/srv/supervisor",
+    has_yet_to_exec: true,
+  }
+
+  [
+    Span { ..waiting, from, to: execs_at - 1us },
+    Span { ..decoding, from: max(from, execs_at), to: restricts_at - 1us },
+    Span { ..decoding, from: max(from, restricts_at), status: confined },
+  ]
+}
+
+test "a child that execs within 100 ms fares the same, whether or not it's seen before that" (
+  born: Millis,
+  wait: Millis,
+  work: Millis,
+  supervisors_period: Millis,
+  has_limit: Bool,
+) {
+  policy = policy_with([
+    (
+      "supervisor",
+      Role {
+        ..supervisor,
+        grace: each(0, supervisors_period) * 1ms,
+        max_running: if has_limit { 1 } else { none },
+      },
+    ),
+  ])
+  execs_at = (born + wait % 101) * 1ms
+  (seen, unseen) = (
+    supervising(forked(born * 1ms, execs_at, execs_at + work * 1ms, born * 1ms), policy),
+    supervising(forked(born * 1ms, execs_at, execs_at + work * 1ms, execs_at), policy),
+  )
+  expect verdicts(seen) == verdicts(unseen) and findings(seen) == findings(unseen)
+  expect seen.processes[1].roles == ["decoder"] and seen.processes[1].grace_ms == 200
+}
+
 // The first three are roles too. The one called "plain" is matched by its program, and the others
 // by their names.
 type Word = slow | quick | plain | odd
 type Step = Int where 0 <= it <= 5
-data Look { name: Word, file: Word?, is_confined: Bool }
+data Look { name: Word, file: Word?, is_confined: Bool, has_yet_to_exec: Bool }
+
+// The third look is the first that's past a child's first 100 ms.
+const stride = 50ms
 
 fn model_roles(name: Word, file: Word?) -> List<Word> {
   matched = [Word.slow, Word.quick, Word.plain].filter(role => if role is :plain {
@@ -136,7 +189,7 @@ test "periods, stages and verdicts are as a plain model has them" (
   for word in [Word.slow, Word.quick, Word.plain] {
     role = Role {
       name: word.name,
-      grace: own[Int(word)].map(step => step * 100ms),
+      grace: own[Int(word)].map(step => step * stride),
       running: Rules {},
     }
 
@@ -147,23 +200,31 @@ test "periods, stages and verdicts are as a plain model has them" (
     }
   }
 
-  policy = Policy { grace: shared * 100ms, roles }
+  policy = Policy { grace: shared * stride, roles }
   var history = History.new(1s), binding = List<Word>(), is_over = false, is_broken = false
+  var held = Set<Text>()
   for step, look in looks {
     status = if look.is_confined { confined } else { loose }
-    sample = sample_of([thread_with(status)], step * 100ms, look.name.name)
-    history.record(policy, Sample { ..sample, program: look.file.map(file => "/srv/{file.name}") })
+    sample = sample_of([thread_with(status)], step * stride, look.name.name)
+    program = look.file.map(file => "/srv/{file.name}")
+    history.record(policy, Sample { ..sample, program, has_yet_to_exec: look.has_yet_to_exec })
 
+    was_new_child = 1 <= step <= 2 and looks[step - 1].has_yet_to_exec
+    if not is_over { held.clear() }
     if look.file is some(file)
-        and (step == 0 or (look.file != looks[step - 1].file and not is_over)) {
+        and (step == 0 or (look.file != looks[step - 1].file and (not is_over or was_new_child))) {
       binding = model_roles(file, file)
+      held.clear()
     }
+
+    held.extend(model_roles(look.name, look.file).map(role => "{role.name}"))
+    expect history.roles == held
 
     binding += model_roles(look.name, look.file)
     period = binding.map(role => own[Int(role)] else shared).min() else panic("it has a role")
     is_over = step >= period
     is_broken = is_broken or (is_over and not look.is_confined)
-    expect (history.grace, history.stage == :running) == (period * 100ms, is_over)
+    expect (history.grace, history.stage == :running) == (period * stride, is_over)
     expect (history.verdict() == :failed) == is_broken
     expect history.roles.keys().all(title => history.grace <= policy.role_grace(roles[title]))
   }

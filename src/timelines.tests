@@ -15,6 +15,7 @@ pub data Span {
   from: Duration,
   to: Duration,
   program: Text = "/bin/service",
+  has_yet_to_exec: Bool = false,
   status: Status = confined,
   other_threads: List<Thread> = [],
 }
@@ -55,6 +56,7 @@ fn Span.sample_at(self, taken: Duration) -> Sample {
     id: @id,
     origin: @origin,
     program: @program,
+    has_yet_to_exec: @has_yet_to_exec,
     taken,
   }
 }
