@@ -13,7 +13,7 @@ None.
 7. A report never leaves out an inherited restriction that a role demands, and never names one that the service wasn't handed. That covers no_new_privs, the user, the group, the capabilities and the bounding set, and assumes an auditor with no file capabilities or set-ID bits.
 8. Naming them never changes a verdict.
 9. Whichever of SIGINT, SIGTERM, SIGHUP, SIGQUIT, SIGUSR1 and SIGUSR2 ends an audit, its report is printed and the service is stopped.
-10. A service never passes with fewer processes seen in a role, or more running in it, than the policy allows.
+10. A service never passes with fewer processes seen in a role, or more running in it, than the policy allows. A child in its first 100 ms that has yet to exec counts toward no limit.
 11. No process passes in a role that its parent may not start, even if that parent has exited or was never seen.
 12. `min_seen`, `max_running` and `may_start` never excuse anything, and a policy without them is judged by the other rules alone.
 13. No process passes that was seen breaking its running rules after its own grace period.
@@ -24,7 +24,7 @@ None.
 ## Other rules
 - A process has the shortest of its roles' grace periods, and no longer than it would have under the name of its program's file. A role's null `grace_ms` is the same as leaving it out.
 - The first process's launch name is the last part of the PROGRAM argument, cut to 15 bytes. To tell whether it exec'd before it was sampled, the auditor reads the exec's path from its memory. If that's refused, or the path ends in the same name, it counts as not having exec'd.
-- A period can shrink at any sample. It only grows when the process shows a new program, and was still in its grace period at the sample before. A program that can't be read isn't a new one.
+- A period can shrink at any sample. It only grows when the process shows a new program, and was still in its grace period, or a new child, at the sample before. A program that can't be read isn't a new one.
 - Each sample is judged by the period that the process had then, so a later change neither excuses nor condemns it.
 - A process of unknown role has to meet the rules of all the roles at once.
 - A process that ends during its grace period passes only if it met its running rules when it was last seen. Otherwise the audit is inconclusive.
@@ -32,9 +32,9 @@ None.
 - During its own grace period, a child may take a more trusted role than its parent's. A new name is enough, if the role doesn't list a program.
 - Seccomp filters that the auditor itself runs under earn the service no credit, and are never named as inherited. The other five restrictions count for it, and every report names them.
 - A restriction is named exactly when some role's running rules restrict it, and the auditor meets that role's rule for it at the launch. The role needn't have appeared. One that the auditor can't read in full of itself isn't named.
-- Each child has its own grace period, from its fork. An exec doesn't restart it, and a new thread gets none. The kernel rounds a birth down to 10 ms, so the period can end that much early.
+- Each child has its own grace period, from its fork. An exec doesn't restart it, and a new thread gets none. The kernel rounds a birth down to 10 ms, so the period, and a new child's 100 ms, can end that much early.
 - A process's name is its main thread's. One that matches several roles is held to them all.
-- After its grace period, a process that changes its name or program is held to its old roles as well as its new ones.
+- After its grace period, a process that changes its name or program is held to its old roles as well as its new ones, unless it's a new child that execs another program.
 - A process with several roles counts toward the minimum and the limit of each, and has a violation for each limit that it's over.
 - A count is written without a point or an exponent, so 2.0 is refused. A null `max_running` or `may_start` is the same as leaving it out.
 - A sweep counts only the processes that it sampled toward a limit. Their ages go by the kernel's times of birth, so two that were born in the same 10 ms tie.
@@ -48,7 +48,7 @@ None.
 - A mapping counts as writable and executable only if it's both at once. Two mappings of one file, with one permission each, don't.
 - What's missing or unreadable makes the audit inconclusive, even if the policy wouldn't have restricted it. A violation outranks that.
 - A thread that's exiting, or partway through an exec, isn't observed, but its children are.
-- A look that overlaps the process's exit isn't a sample, and one that overlaps an exec, a rename or a failed read is taken again, up to three times in all, and the last one stands. But any such look stands if it shows a new violation that no name could excuse. That's one of the `startup` or `running` rules of a role that the process has been seen with after its grace period, or until then, of every role, each at the stage that its own period gives.
+- A look that overlaps the process's exit isn't a sample, and one that overlaps an exec, a rename or a failed read is taken again, up to three times in all, and the last one stands. But any such look stands if it shows a new violation that no name could excuse. That's one of the `startup` or `running` rules of a role that the process has been seen with after its grace period, or until then, of every role, each at the stage that its own period gives. It's every role for a new child too, if it may have exec'd since.
 - A thread that exits while it's being read is judged by its status. Its unread files and children raise no doubt.
 - A finding gives the first and last times that it was seen. It needn't have held all the time between them.
 - The run lasts until the sweep that finds the service gone, which can be an interval after its exit.

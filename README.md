@@ -117,8 +117,11 @@ A role's `grace_ms` may be longer or shorter than the policy's, or 0. If it's le
 | Has several roles | The shortest of theirs |
 | Matches no role | The shortest of all the roles' |
 | Execs another program, and hasn't been seen past its period | The period that goes with the new program |
-| Has been seen past its period | No more time, whatever it becomes |
+| Is a new child, and shows a new program in its next sample | That program's roles and period alone |
+| Has been seen past its period, and isn't a new child | No more time, whatever it becomes |
 | Renames itself | Its new roles' period if that's shorter, and never a longer one |
+
+A new child is one that's in its first 100 ms, and has yet to exec. It's judged like any other process, usually under its parent's role, and its violations stand. But it counts toward no `max_running`, and it can leave that role behind by its exec. A child that's slower to exec, or a wrapper script, needs a period that covers it. If it's seen past its period first, it keeps those roles and gets no more time.
 
 **Match a slow role by `program` alone.** A name alone never earns a longer period. A process can rename itself before it's first sampled, so it never gets longer than it would under the name of its program's file. Until it execs, the first process also gets no longer than it would under the name that it was launched by.
 
@@ -162,7 +165,7 @@ This policy is for one trusted supervisor, which has to start at least two confi
 | Field | Default | Meaning |
 |-|-|-|
 | `min_seen` | `0` | Over the audit, at least this many processes have the role at their last samples, in either stage |
-| `max_running` | No limit | In any one sweep, at most this many have the role and are past their grace periods |
+| `max_running` | No limit | In any one sweep, at most this many have the role and are past their grace periods, not counting new children |
 | `may_start` | Any role | The exact titles of the roles that this role's children may have. `[]` allows none |
 
 A process's roles are those that it's held to, so an unknown process has them all, though it counts toward no minimum. A policy is refused if a count is negative or isn't whole, or if `may_start` lists a title that no role has.
@@ -184,10 +187,10 @@ For any policy, and any sweeps in order of time:
 - Every sweep is judged, and each sample goes into the history of its own process and no other.
 - A process passes exactly when every thread in every sample met the rules of its roles and stage, its last sample met its running rules, it was never over a limit, and its parent may start it. Who is over a limit, and whom a parent may start, are as described above, even if the parent has exited or was never sampled.
 - In each sample, a process is in its grace period exactly if its age is less than the period that it has then. No process passes that broke its running rules in a sample after that.
-- That period follows the table above, for the names and programs that were sampled. It never grows while the program stays the same, or once it has been seen to end.
+- That period follows the table above, for the names and programs that were sampled. It never grows while the program stays the same, or once it has been seen to end, unless the process was a new child then.
 - When a new program is seen during startup, the period is no longer than the name of its file would give. Nor is the first process's longer than its launch name would give.
 - If no role has its own `grace_ms`, every process has the policy's in every sample.
-- A process is held to the roles that it matches, or to every role if it matches none. It also keeps those that it had in any sample after its grace period, and has no others.
+- A process is held to the roles that it matches, or to every role if it matches none. It also keeps those that it had in any sample after its grace period, unless it left them behind as a new child, and has no others.
 - A pattern matches just as described above, and a list of capabilities allows just those that it names.
 - A status field has a value only if the status has exactly one line for it.
 - A sample that has no threads, or lacks its program, mappings, children, an open file or a status field, rules out a pass. The fields are Name, Uid, Gid, Groups, the five capability sets, NoNewPrivs, Seccomp and Seccomp_filters.

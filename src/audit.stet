@@ -2,8 +2,8 @@
 import ./checks { Problem }
 import ./coverage { Coverage, covered_micros }
 import ./history {
-  Evidence, Finding, History, Verdict, counts_as_unknown, earns_pass, is_held_to, is_past_grace,
-  obeys, origin_of, still_follows,
+  Evidence, Finding, History, Verdict, counts_as_unknown, earns_pass, ends_as_new_child, is_held_to,
+  is_past_grace, obeys, origin_of, still_follows,
 }
 import ./policy { Count, Policy, Role }
 import ./sample { Pid, ProcessId, Sample, Sweep }
@@ -100,8 +100,11 @@ fn add_sample(
   proof still_follows(previous, history, policy, samples_of(sample.id, earlier), sample)
 }
 
-pub fn Audit.is_damning(self, sample: Sample) -> Bool {
-  if @processes.get(sample.id) is some(history) { return history.is_damned_by(@policy, sample) }
+pub fn Audit.is_damning(self, sample: Sample, may_have_execed: Bool) -> Bool {
+  if @processes.get(sample.id) is some(history) {
+    return history.is_damned_by(@policy, sample, may_have_execed)
+  }
+
   History.new(sample.taken).is_damned_by(@policy, sample)
 }
 

@@ -161,6 +161,14 @@ test "a child that execs within 100 ms fares the same, whether or not it's seen 
   expect seen.processes[1].roles == ["decoder"] and seen.processes[1].grace_ms == 200
 }
 
+test "a child that has yet to exec at 100 ms counts toward its parent's limit, and keeps its role" {
+  policy = policy_with([("supervisor", Role { ..supervisor, grace: 0s, max_running: 1 })])
+  written = supervising(forked(0s, 300ms, 300ms, 0s), policy)
+  expect written.processes[1].roles == ["supervisor", "decoder"] and periods(written) == [0, 0]
+  expect findings(written)
+    == ["11 violation running 100-2000: is over the limit of 1 for role supervisor"]
+}
+
 // The first three are roles too. The one called "plain" is matched by its program, and the others
 // by their names.
 type Word = slow | quick | plain | odd

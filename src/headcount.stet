@@ -53,7 +53,9 @@ spec fn running_in(policy: Policy, samples: [Sample], sweep: Sweep, title: Text)
 }
 
 spec fn runs_as(policy: Policy, samples: [Sample], title: Text) -> Bool {
-  is_past_grace(policy, samples) and is_held_to(policy, samples, title)
+  is_past_grace(policy, samples)
+    and not ends_as_new_child(samples)
+    and is_held_to(policy, samples, title)
 }
 
 spec fn is_over_a_limit(policy: Policy, samples: [Sample], sweep: Sweep, id: ProcessId) -> Bool {

@@ -137,6 +137,27 @@ test "a disturbed look is damning only once every period that the process could 
   expect running.is_damned_by(slow_and_quick(), running_file(each("quick", "slow"), 220ms))
 }
 
+test "a disturbed look at a new child goes by its roles, unless an exec may have changed them" {
+  policy = with_periods([("slow", 1500ms), ("quick", 0s)])
+  (age, is_new) = each((99ms, true), (100ms, false))
+  waiting = Sample {
+    ..running_file("quick", age),
+    threads: [thread_with(confined)],
+    has_yet_to_exec: true,
+  }
+
+  child = history_of([waiting], policy)
+  expect child.is_damned_by(policy, running_file("quick", 110ms), may_have_execed: false)
+  expect child.is_damned_by(policy, running_file("quick", 110ms)) == not is_new
+}
+
+test "a new child's violations stand after its exec" {
+  policy = with_periods([("slow", 1500ms), ("quick", 0s)])
+  waiting = Sample { ..running_file("quick", 10ms), has_yet_to_exec: true }
+  child = history_of([waiting, running_file("slow", 30ms)], policy)
+  expect (child.grace, child.stage, child.verdict()) == (1500ms, :startup, :failed)
+}
+
 type Name = helper | supervisor | stranger
 data Look { after_ms: u8, name: Name, first: Bool?, others: List<Bool?> }
 

@@ -176,10 +176,10 @@ fn sample_steadily(
     match take_look(opening, listed.origin, inherited_filters, edit children) {
       :taken(sample) => {
         if is_steady(sample, opening) { return :sampled(sample) }
-        if audit.is_damning(sample) { return :sampled(as_it_began(sample, opening)) }
+        if is_damning(sample, audit) { return :sampled(as_it_began(sample, opening)) }
         latest = :sampled(sample)
       }
-      :cut_short(sample) if audit.is_damning(sample) =>
+      :cut_short(sample) if is_damning(sample, audit) =>
         return :sampled(as_it_began(sample, opening))
       :cut_short(_) | :gone => return :left
       :hidden => latest = :hidden
@@ -197,6 +197,11 @@ fn is_steady(sample: Sample, opening: Opening) -> Bool {
     and stat.name == sample.name
     and stat.has_yet_to_exec == sample.has_yet_to_exec
     and (stat.layout is none or stat.layout == opening.stat.layout)
+}
+
+fn is_damning(sample: Sample, audit: Audit) -> Bool {
+  pid = sample.id.pid
+  audit.is_damning(sample, may_have_execed: read_stat(pid, pid)?.has_yet_to_exec != true)
 }
 
 // The name is from the start of the look, so it goes with the program from then.
