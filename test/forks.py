@@ -1,5 +1,5 @@
 #!/usr/bin/env python3
-"""Audits a real supervisor with no grace period, whose children are seen before they exec."""
+"""Audits a real supervisor with no grace period, whose children come and go during sweeps."""
 import os
 import shutil
 import unittest
@@ -46,6 +46,19 @@ class Forks(unittest.TestCase):
         over = child["findings"][-1]
         self.assertEqual(over["problem"], "is over the limit of 1 for role supervisor")
         self.assertTrue(110 <= over["first_seen_ms"] < 300, over)
+
+    def test_limit_counts_only_decoders_that_overlap(self):
+        roles = {
+            "supervisor": role("subject", ANYTHING),
+            "decoder": role("decoder", ANYTHING, grace_ms=0, max_running=1),
+        }
+        idle = "fork [ sleep 4000 ] " * 50
+        in_turn = " ".join(["fork [ exec ./decoder sleep 50 ] wait"] * 60)
+        children("passed", idle + in_turn, roles)
+
+        together = "fork [ exec ./decoder sleep 500 ] " * 2
+        verdicts = [child["verdict"] for child in children("failed", f"{idle}{together}wait", roles)]
+        self.assertEqual(verdicts.count("failed"), 1)
 
 
 build_subject()
