@@ -1,5 +1,6 @@
 // Audits drawn services through /proc, on a made-up kernel that forks, execs and moves files.
 import system { FakeDisk }
+import tasks
 import unix { FakeProcess, Process }
 import ./audit { Audit }
 import ./examples { StatFields, confined_lines }
@@ -224,4 +225,61 @@ test "until it execs, the first process never gets longer than if it had kept it
   as_its_file = periods(roles, :slow, false, names)
   expect periods(roles, launched, false, names) == as_its_file.map(period => min(period, honest))
   expect periods(roles, launched, true, names) == as_its_file
+}
+
+// After a pause, a worker starts, or the oldest exits, or the oldest exits and then another starts.
+type Turn = start | stop | relieve
+data Shift { pause_ms: u8, turn: Turn }
+
+// The workers that existed from this time until the next change.
+data Crew { since: Duration, pids: List<Pid> }
+
+fn work(shifts: [Shift]) -> List<Crew> {
+  var kernel = launch("/srv/a"), pids = List<Pid>(), crews = List<Crew>()
+  for Shift { pause_ms, turn } in shifts {
+    _ = tasks.sleep(pause_ms * 1ms)
+    if turn is not :start and not pids.is_empty() { kernel.exit(pids.remove(0)) }
+    if turn is not :stop {
+      pid = kernel.fork(first_pid)
+      kernel.exec(pid, 1, "/srv/b")
+      pids.push(pid)
+    }
+
+    crews.push(Crew { since: sampler.now(), pids })
+  }
+
+  crews
+}
+
+// Also returns when each sweep began and ended.
+fn watch_workers(limit: Step) -> (Audit, List<(Duration, Duration)>) {
+  var auditor = Auditor(launch("/srv/a"), [
+    ("supervisor", Role { program: "/srv/a", running: unrestricted }),
+    ("worker", Role { program: "/srv/b", grace: 0s, max_running: limit, running: unrestricted }),
+  ])
+  var sweeps = List<(Duration, Duration)>()
+  for _ in 0..8 {
+    began = sampler.now()
+    sweeps.push((began, auditor.sweep().ended))
+  }
+
+  (auditor.audit, sweeps)
+}
+
+test "a limit is broken only by workers that existed together, and always through a whole sweep" (
+  shifts: [Shift; 10],
+) {
+  limit = each(1, 2)
+  (crews, (audit, sweeps)) = tasks.all(() => work(shifts), () => watch_workers(limit))
+  for id, _ in audit.processes {
+    if audit.process_verdict(id) is :failed {
+      expect crews.any(crew => crew.pids.find(id.pid) is some(elders) and elders >= limit)
+    }
+  }
+
+  for (began, ended) in sweeps {
+    before = crews.last_where(crew => crew.since < began) else continue
+    after = crews.last_where(crew => crew.since <= ended) else continue
+    if before.pids.count(pid => after.pids.has(pid)) > limit { expect audit.verdict() == :failed }
+  }
 }
