@@ -20,6 +20,7 @@ None.
 14. If no role has its own `grace_ms`, every process has the policy's, whatever its names and programs.
 15. No process that's running when an audit ends is killed without SIGTERM and two seconds to act on it.
 16. What happens to a program's file never changes the roles or the period of a process already seen running it.
+17. Processes that never existed together never break a `max_running` together.
 
 ## Other rules
 - A process has the shortest of its roles' grace periods, and no longer than it would have under the name of its program's file. A role's null `grace_ms` is the same as leaving it out.
@@ -37,7 +38,7 @@ None.
 - After its grace period, a process that changes its name or program is held to its old roles as well as its new ones, unless it's a new child that execs another program.
 - A process with several roles counts toward the minimum and the limit of each, and has a violation for each limit that it's over.
 - A count is written without a point or an exponent, so 2.0 is refused. A null `max_running` or `may_start` is the same as leaving it out.
-- A sweep counts only the processes that it sampled toward a limit. Their ages go by the kernel's times of birth, so two that were born in the same 10 ms tie.
+- A sweep counts only the processes that it sampled toward a limit. Each is counted with the older ones that are known to have existed at the end of the sweep, or if it has exited by then, at its sample. Their ages go by the kernel's times of birth, so two that were born in the same 10 ms tie.
 - A process's parent is the one that /proc listed it under, in the sweep that first sampled it. That parent counts as seen if any sweep sampled it, even a later one.
 - The first process is the one that the auditor launched, even if it was never sampled. A process that reuses its ID, or a parent's, isn't taken for it.
 - The service runs in a session of its own, with /dev/null as its input. It may always have /dev/null and the auditor's standard error open, under whatever name that has at the time.

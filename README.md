@@ -165,7 +165,7 @@ This policy is for one trusted supervisor, which has to start at least two confi
 | Field | Default | Meaning |
 |-|-|-|
 | `min_seen` | `0` | Over the audit, at least this many processes have the role at their last samples, in either stage |
-| `max_running` | No limit | In any one sweep, at most this many have the role and are past their grace periods, not counting new children |
+| `max_running` | No limit | At any one moment, at most this many have the role and are past their grace periods, not counting new children |
 | `may_start` | Any role | The exact titles of the roles that this role's children may have. `[]` allows none |
 
 A process's roles are those that it's held to, so an unknown process has them all, though it counts toward no minimum. A policy is refused if a count is negative or isn't whole, or if `may_start` lists a title that no role has.
@@ -176,6 +176,8 @@ A process's roles are those that it's held to, so an unknown process has them al
 | `is over the limit of 1 for role supervisor` | Too many ran. The oldest are within the limit, with ties going to the lower process ID, and each of the rest has this violation |
 | `was started by process 3457, which may not start it` | At their last samples, some role of the parent doesn't allow some role of the child. It's a violation if both were past their grace periods, and otherwise a doubt |
 | `its parent wasn't seen` | The process was orphaned before it was sampled, or its parent never was sampled, and not every role may start it. It's a doubt |
+
+Processes count together only if they're known to have existed at the same moment. Those that run together through a whole sweep always count, but a shorter overlap can be missed.
 
 A process's parent is the one whose child it was when first sampled, even after that one exits. The first process has none, and is exempt. The JSON report gives each process's `"parent"`, as a process ID or null.
 
@@ -196,7 +198,7 @@ For any policy, and any sweeps in order of time:
 - A sample that has no threads, or lacks its program, mappings, children, an open file or a status field, rules out a pass. The fields are Name, Uid, Gid, Groups, the five capability sets, NoNewPrivs, Seccomp and Seccomp_filters.
 - The covered time is exactly the moments that a sweep ended within `max_gap_ms` after, so quick sweeps can't pay for a stall. Its share is rounded down to 0.1%, and no gap is longer than the longest one recorded.
 - The report's verdict is "passed" exactly when a process was sampled, all that were sampled passed, each role reached its `min_seen`, /proc hid no process, and coverage reached the policy's minimum. No other verdict has exit code 0.
-- A service never passes if one sweep sampled more of a role's processes past their grace periods than its `max_running`.
+- A process is over a limit only if more than that many of the role's processes are known to have existed at one moment. A service never passes if more than that many, past their grace periods and not new children, were still running at the end of the sweep that sampled them.
 - `min_seen`, `max_running` and `may_start` excuse nothing: a process that fails its own rules still fails, and so does its service. If no role has the last two, each process's verdict comes from its own samples alone.
 - The report lists a restriction as inherited exactly when some role's running rules restrict it, and the auditor's own status shows that it meets that rule. The list has no effect on the verdict.
 
@@ -208,6 +210,7 @@ These rules go by the name and the program's path in each sample, which leaves t
 
 The proofs take a sweep's contents and times as given, and stop at the verdict and the list of inherited restrictions. So these are only tested:
 - Finding every process and thread, reading /proc and the clock, and telling what has exited from what can't be read.
+- Telling which processes were still running at the end of a sweep.
 - Finding whose child each process is, and which one is the first.
 - Telling an exec from a change to a program's file, and so which path each sample has, and whether the first process still has its launch name.
 - Which looks become samples, when an exit, an exec, a rename or a failed read cuts across them.

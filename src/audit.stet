@@ -6,6 +6,7 @@ import ./history {
   is_past_grace, obeys, origin_of, still_follows,
 }
 import ./policy { Count, Policy, Role }
+import ./proc_text { tick }
 import ./sample { Pid, ProcessId, Sample, Sweep }
 
 part headcount, lineage

@@ -45,6 +45,7 @@ pub fn sample_of(threads: [Thread], age: Duration = 1s, name: Str = "helper") ->
     id: ProcessId { pid: 10, born: 1s },
     origin: :launched,
     taken: 1s + age,
+    known_until: 1s + age,
     name,
     launch_name: none,
     program: "/bin/service",

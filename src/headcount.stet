@@ -6,6 +6,9 @@ pub data Shortfall { title: Text, seen: Int, needed: Int }
 // The findings of each process that has been over a limit.
 type Excesses = Map<ProcessId, Map<Finding, Evidence>>
 
+// A stretch of one sweep when a process is known to have existed.
+data Presence { id: ProcessId, from: Duration, until: Duration } where from <= until
+
 // `ids` has each process that was sampled, once.
 spec fn number_seen(policy: Policy, samples: [Sample], ids: [ProcessId], title: Text) -> Int {
   ids.count(id => counts_toward(policy, samples_of(id, samples), title))
@@ -46,10 +49,10 @@ fn Audit.count_seen(self, title: Text) -> Int {
 }
 
 // In these, `samples` is all the samples up to the end of `sweep`.
-spec fn running_in(policy: Policy, samples: [Sample], sweep: Sweep, title: Text) -> [ProcessId] {
+spec fn running_in(policy: Policy, samples: [Sample], sweep: Sweep, title: Text) -> [Presence] {
   sweep.samples
-    .map(sample => sample.id)
-    .filter(id => runs_as(policy, samples_of(id, samples), title))
+    .map(sample => presence_of(sample))
+    .filter(seen => runs_as(policy, samples_of(seen.id, samples), title))
 }
 
 spec fn runs_as(policy: Policy, samples: [Sample], title: Text) -> Bool {
@@ -65,9 +68,16 @@ spec fn is_over_a_limit(policy: Policy, samples: [Sample], sweep: Sweep, id: Pro
   }
 }
 
-spec fn is_beyond(limit: Int, ids: [ProcessId], id: ProcessId) -> Bool {
+// At the last moment that it's known to have existed, so did too many that are no younger.
+spec fn is_beyond(limit: Int, running: [Presence], id: ProcessId) -> Bool {
   opaque
-  ids.has(id) and ids.count(other => is_no_younger(other, id)) > limit
+  any own in running {
+    own.id == id and running.count(other => stands_before(other, own)) > limit
+  }
+}
+
+spec fn stands_before(other: Presence, own: Presence) -> Bool {
+  is_no_younger(other.id, own.id) and other.from <= own.until <= other.until
 }
 
 spec fn is_no_younger(first: ProcessId, second: ProcessId) -> Bool {
@@ -93,8 +103,16 @@ spec fn kept_limits(policy: Policy, sweeps: [Sweep]) -> Bool {
 
 spec fn is_within_limits(policy: Policy, samples: [Sample], sweep: Sweep) -> Bool {
   every title, role in policy.roles {
-    if role.max_running is some(limit) { running_in(policy, samples, sweep, title).size <= limit }
+    if role.max_running is some(limit) {
+      never_crowds(limit, running_in(policy, samples, sweep, title))
+    }
   }
+}
+
+// Those that lasted to the end of a sweep are all known until the same moment.
+spec fn never_crowds(limit: Int, running: [Presence]) -> Bool {
+  opaque
+  every moment: Duration { running.count(seen => seen.until == moment) <= limit }
 }
 
 spec fn are_reportable(excesses: Excesses, processes: Map<ProcessId, History>) -> Bool {
@@ -139,21 +157,22 @@ fn add_excesses(
     }
 
     limit = role.max_running else continue
-    running =
-      sweep.samples.map(sample => sample.id).filter(id => processes[id].is_running_as(title))
+    running = sweep.samples
+      .map(sample => presence_of(sample))
+      .filter(seen => processes[seen.id].is_running_as(title))
     prove every sample in sweep.samples {
       processes[sample.id].is_running_as(title)
         == runs_as(policy, samples_of(sample.id, samples), title)
     }
 
     prove running == running_in(policy, samples, sweep, title)
-    blame(edit excesses, processes, all_but_oldest(running, limit), :over_limit(title, limit))
+    blame(edit excesses, processes, those_beyond(limit, running), :over_limit(title, limit))
   }
 }
 
-spec fn has_all_beyond(excesses: Excesses, limit: Int, ids: [ProcessId]) -> Bool {
-  (ids.size <= limit or not excesses.is_empty()) and every id: ProcessId {
-    if is_beyond(limit, ids, id) { excesses.has(id) }
+spec fn has_all_beyond(excesses: Excesses, limit: Int, running: [Presence]) -> Bool {
+  (never_crowds(limit, running) or not excesses.is_empty()) and every id: ProcessId {
+    if is_beyond(limit, running, id) { excesses.has(id) }
   }
 }
 
@@ -176,30 +195,39 @@ fn blame(
   }
 }
 
-fn all_but_oldest(ids: [ProcessId], limit: Count) -> List<ProcessId> {
-  claim result.size == max(ids.size - limit, 0)
-  claim every id in result { ids.has(id) }
-  claim every id: ProcessId { result.has(id) == is_beyond(limit, ids, id) }
+// A birth is rounded down, so the process may not have existed until a tick later.
+fn presence_of(sample: Sample) -> Presence {
+  claim result.id == sample.id and result.until == sample.known_until
+  claim result.from == sample.taken or result.from == sample.id.born + 10ms
 
-  if ids.size <= limit { return [] }
-  by_age = ids.sorted_by(id => (id.born, id.pid))
-  prove every id: ProcessId { by_age[limit..].has(id) == is_beyond(limit, ids, id) } by {
-    place_by_age(by_age, limit, id)
+  Presence {
+    id: sample.id,
+    from: min(sample.id.born + tick, sample.taken),
+    until: sample.known_until,
   }
-
-  by_age[limit..]
 }
 
-// In order of age, those that are beyond a limit come last.
-proof fn place_by_age(ids: [ProcessId], limit: Int, id: ProcessId) {
-  require 0 <= limit < ids.size
-  require every i in 0..ids.size {
-    every j in i..ids.size { is_no_younger(ids[i], ids[j]) }
+fn those_beyond(limit: Count, running: [Presence]) -> List<ProcessId> {
+  claim every id: ProcessId { result.has(id) == is_beyond(limit, running, id) }
+  claim every id in result {
+    any seen in running { seen.id == id }
   }
 
-  claim ids[limit..].has(id) == is_beyond(limit, ids, id)
+  claim if result.is_empty() { never_crowds(limit, running) }
 
-  if is_no_younger(ids[limit], id) {
-    prove ids[..limit + 1].count(other => is_no_younger(other, id)) == limit + 1
+  // Nobody is blamed unless more than the limit all existed at one moment.
+  claim if not result.is_empty() {
+    any own in running {
+      running.count(other => other.from <= own.until <= other.until) > limit
+    }
   }
+
+  if running.size <= limit { return [] }
+  running
+    .filter(own => running.count(other => other.counts_against(own)) > limit)
+    .map(own => own.id)
+}
+
+fn Presence.counts_against(self, own: Presence) -> Bool {
+  (@id.born, @id.pid) <= (own.id.born, own.id.pid) and @from <= own.until <= @until
 }

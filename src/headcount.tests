@@ -1,4 +1,4 @@
-import ./examples { loose }
+import ./examples { confined, loose, sample_of, thread_with }
 import ./policy { Policy, Role }
 import ./timelines { Span, decoder, findings, policy_of, process, report_on, supervisor, verdicts }
 
@@ -84,4 +84,29 @@ test "a new name after the grace period doesn't free a place" {
   first = process(10, "sup", to: 200ms)
   written = report_on(with_limits(1), [first, first.renamed("dec"), process(11, "sup", 400ms)])
   expect verdicts(written) == [:passed, :failed]
+}
+
+// Each has a process ID, a birth, the time of its sample, and when it was last known to be running.
+fn over_in_one_sweep(limit: Count, looks: [(Pid, Duration, Duration, Duration)]) -> List<Pid> {
+  var audit =
+    Audit.new(policy_of(supervisor, Role { ..decoder, grace: 0s, max_running: limit }), 0s)
+  samples = looks.map(((pid, born, taken, known_until)) => Sample {
+    ..sample_of([thread_with(confined)], name: "dec"),
+    id: ProcessId { pid, born },
+    taken,
+    known_until,
+  })
+
+  audit.add_sweep(Sweep { samples, ended: 1s })
+  audit.excesses.keys().map(id => id.pid)
+}
+
+test "one that exits during a sweep still counts with those that surely existed when it was sampled" {
+  expect over_in_one_sweep(0, [(12, 90ms, 102ms, 102ms)]) == [12]
+  expect over_in_one_sweep(1, [(12, 90ms, 102ms, 102ms), (11, 0s, 105ms, 108ms)]) == [12]
+}
+
+test "one that replaces another within a tick isn't counted with it, even if process IDs wrap" {
+  (earlier, later) = each((11, 12), (12, 11))
+  expect over_in_one_sweep(1, [(earlier, 100ms, 102ms, 102ms), (later, 100ms, 105ms, 108ms)]) == []
 }

@@ -8,7 +8,8 @@ pub data Stat {
   born: Duration,
   layout: Layout?,
   has_yet_to_exec: Bool,  // Only a main thread's says this of its process.
-  has_left: Bool,         // It has left its program: it's exiting, or is partway through an exec.
+  is_exiting: Bool,
+  has_left: Bool,  // It has left its program: it's exiting, or is partway through an exec.
 }
 
 pub const tick = 10ms     // The kernel's USER_HZ is 100.
@@ -40,6 +41,7 @@ pub fn parse_stat(text: [u8]) -> Stat? {
   // An exec sets these last. A program's file can put its code at 0, but not its environment. A
   // reader that may not see them gets 0 for the environment, but 1 for the code.
   is_in_exec = code_start == 0 and code_end == 0 and environment_end == 0
+  is_exiting = (flags & exiting_flag) != 0
   Stat {
     name: name.utf8_lossy(),
     parent,
@@ -50,7 +52,8 @@ pub fn parse_stat(text: [u8]) -> Stat? {
       Layout { code_start, stack_start, environment_end }
     },
     has_yet_to_exec: (flags & forked_flag) != 0,
-    has_left: (flags & exiting_flag) != 0 or is_in_exec,
+    is_exiting,
+    has_left: is_exiting or is_in_exec,
   }
 }
 

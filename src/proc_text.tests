@@ -6,8 +6,16 @@ fn stat_line(name: Str, flags: Int, code: Str = "4096 8192", environment_end: u6
 test "a name can't change the other fields of stat" {
   name = each("cat", "", "a) Z 1 (b", ") 4 4 4 4 4 4 4", "a\nb")
   layout = Layout { code_start: 4096, stack_start: 0, environment_end: 9 }
-  expect parse_stat(stat_line(name, 4194560))
-    == Stat { name, parent: 1, born: 12340ms, layout, has_yet_to_exec: false, has_left: false }
+  expect parse_stat(stat_line(name, 4194560)) == Stat {
+    name,
+    parent: 1,
+    born: 12340ms,
+    layout,
+    has_yet_to_exec: false,
+    is_exiting: false,
+    has_left: false,
+  }
+
   expect parse_stat(stat_line(name, 4194624))?.has_yet_to_exec == true
   expect parse_stat(stat_line(name, 4194564))?.has_left == true
 }
@@ -40,6 +48,7 @@ test "reads a stat that a kernel wrote" {
       environment_end: 140731182264271,
     },
     has_yet_to_exec: false,
+    is_exiting: false,
     has_left: false,
   }
 }

@@ -115,7 +115,29 @@ pub fn sweep(
     }
   }
 
+  if audit.policy.roles.any((_, role) => role.max_running is not none) { call_roll(edit samples) }
   Sweep { samples, hidden, ended: now() }
+}
+
+// A sweep takes time, so it can sample both a process and the one that replaces it. But all that
+// are still running now were running together when this began.
+fn call_roll(edit samples: List<Sample>) {
+  began = now()
+  for edit sample in samples {
+    if is_still_running(sample.id) { sample.known_until = began }
+  }
+}
+
+// It's true if there's no telling, unless the process is gone.
+fn is_still_running(process: ProcessId) -> Bool {
+  pid = process.pid
+  if read_stat(pid, pid) is some(stat) {
+    if stat.born != process.born { return false }
+    if not stat.is_exiting { return true }
+  }
+
+  ids = list_threads(pid) catch _ { return Process.is_alive(pid) }
+  ids.any(id => not has_left(pid, id))
 }
 
 fn own_children(pids: [Pid], first: Launch?) -> List<Child> {
@@ -267,6 +289,7 @@ fn take_look(
     id: opening.id,
     origin,
     taken: opening.taken,
+    known_until: opening.taken,
     name: opening.stat.name,
     launch_name: opening.launch_name,
     program: memory.program,

@@ -531,3 +531,15 @@ test "the first process has its launch name, unless its memory shows that it exe
   Fs.denied = [memory]
   expect sweep_from([10]).samples[0].launch_name == "helper"
 }
+
+test "a process is known to outlast a sweep if any of its threads does, even partway through an exec" {
+  add_thread(10, 10, is_zombie: true)
+  process = ProcessId { pid: 10, born: 0s }
+  expect not is_still_running(process)
+  add_thread(10, 11)
+  expect is_still_running(process) and not is_still_running(ProcessId { pid: 10, born: 10ms })
+
+  Fs.write_file("/proc/20/task/20/stat", "20 (in-exec) R 1{" 0".repeat(50)}")
+  expect has_left(20, 20) and is_still_running(ProcessId { pid: 20, born: 0s })
+  expect not is_still_running(ProcessId { pid: 30, born: 0s })
+}

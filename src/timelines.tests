@@ -58,6 +58,7 @@ fn Span.sample_at(self, taken: Duration) -> Sample {
     program: @program,
     has_yet_to_exec: @has_yet_to_exec,
     taken,
+    known_until: taken,
   }
 }
 
