@@ -222,6 +222,13 @@ fn those_beyond(limit: Count, running: [Presence]) -> List<ProcessId> {
     }
   }
 
+  prove every moment: Duration {
+    running.count(seen => seen.until == moment) <= limit
+      or any own in running { running.count(other => stands_before(other, own)) > limit }
+  } by {
+    youngest_is_beyond(limit, running, moment)
+  }
+
   if running.size <= limit { return [] }
   running
     .filter(own => running.count(other => other.counts_against(own)) > limit)
@@ -230,4 +237,18 @@ fn those_beyond(limit: Count, running: [Presence]) -> List<ProcessId> {
 
 fn Presence.counts_against(self, own: Presence) -> Bool {
   (@id.born, @id.pid) <= (own.id.born, own.id.pid) and @from <= own.until <= @until
+}
+
+// Of too many that are known until one moment, the youngest has all the others before it.
+proof fn youngest_is_beyond(limit: Count, running: [Presence], moment: Duration) {
+  claim running.count(seen => seen.until == moment) <= limit
+    or any own in running { running.count(other => stands_before(other, own)) > limit }
+
+  group = running.filter(seen => seen.until == moment)
+  youngest = group.max_by(seen => (seen.id.born, seen.id.pid)) else return
+  prove every seen in running {
+    if seen.until == moment { stands_before(seen, youngest) }
+  }
+
+  prove running.count(other => stands_before(other, youngest)) >= group.size
 }

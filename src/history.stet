@@ -314,13 +314,22 @@ fn History.starts_afresh(self, sample: Sample) -> Bool {
 // A process chooses its name, so that can only shorten its period. It takes a new program to
 // lengthen one, and only a new child's can reopen one that has ended.
 fn History.next_grace(self, policy: Policy, sample: Sample) -> Duration {
-  if @samples > 0 and sample.name == @name and sample.program == @program { return @grace }
+  if @samples == 0 or @starts_afresh(sample) { return first_grace(policy, sample) }
+  if sample.name == @name and sample.program == @program { return @grace }
+  min(policy.grace_for(sample.name, sample.program), @grace)
+}
 
-  by_roles = policy.grace_for(sample.name, sample.program)
-  if @samples > 0 and not @starts_afresh(sample) { return min(by_roles, @grace) }
+// The period that comes with a program. The process may have renamed itself already, since a
+// service often does that first.
+fn first_grace(policy: Policy, sample: Sample) -> Duration {
+  claim policy.has_period(result)
+  claim every age: Duration {
+    (age >= result)
+      == (policy.has_run_out(sample.name, sample.program, age)
+        or first_name_has_run_out(policy, sample, age))
+  }
 
-  // It may have renamed itself already, since a service often does that first.
-  var grace = by_roles
+  var grace = policy.grace_for(sample.name, sample.program)
   if sample.program is some(path) {
     grace = min(grace, policy.grace_for(name_at_exec(path), sample.program))
   }
