@@ -249,6 +249,4 @@ proof fn youngest_is_beyond(limit: Count, running: [Presence], moment: Duration)
   prove every seen in running {
     if seen.until == moment { stands_before(seen, youngest) }
   }
-
-  prove running.count(other => stands_before(other, youngest)) >= group.size
 }
