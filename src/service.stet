@@ -124,14 +124,15 @@ fn Shutdown.is_late(self, target: Target) -> Bool { target.born is some(born) an
 fn Shutdown.press(edit self, target: Target) {
   is_late = @is_late(target)
   if not @deadlines.has(target.pid) and (target.is_own_child or not is_late) {
-    target.signal(:term)
-    target.signal(:cont)  // A stopped process can't act on it.
+    // If it can't be reached yet, it's tried again, at the latest as the auditor's own child.
+    if not target.signal(:term) and not target.is_own_child { return }
+    _ = target.signal(:cont)  // A stopped process can't act on it.
     @deadlines[target.pid] = sampler.now() + time_to_exit
     if not is_late { @last_deadline = @deadlines[target.pid] }
   }
 
   deadline = if is_late { @last_deadline } else { @deadlines[target.pid] }
-  if sampler.now() >= deadline { target.signal(:kill) }
+  if sampler.now() >= deadline { _ = target.signal(:kill) }
 }
 
 fn Target.descendants(self) -> List<Target> {
@@ -140,12 +141,10 @@ fn Target.descendants(self) -> List<Target> {
     .map(id => Target { pid: id.pid, born: id.born, is_own_child: false })
 }
 
-// The ID of the auditor's own child can't be reused until the auditor reaps it. Any other's can.
-fn Target.signal(self, kind: SignalKind) {
+// Returns whether it was sent. The ID of the auditor's own child can't be reused until the auditor
+// reaps it, but any other's can.
+fn Target.signal(self, kind: SignalKind) -> Bool {
   if @pid == 1 { fail error.other("/proc lists init as part of the service") }
-  if @is_own_child {
-    _ = ProcessControl.signal(@pid, kind)
-  } else if @born is some(born) {
-    _ = ProcessControl.signal_exact(@pid, born / tick, kind)
-  }
+  if @is_own_child { return ProcessControl.signal(@pid, kind) is :done }
+  @born is some(born) and ProcessControl.signal_exact(@pid, born / tick, kind) is :done
 }

@@ -123,6 +123,17 @@ test "a process that reuses the ID of a listed child or its parent isn't signale
   expect signals_sent().map(((pid, _)) => pid).all(pid => pid == 77)
 }
 
+test "a process that its SIGTERM didn't reach isn't killed" {
+  running = launch_daemon()
+  show_in_proc([
+    Member { pid: 77, parent: 4242, reaction: :ignores },
+    Member { pid: 78, parent: 77, reaction: :ignores },
+  ])
+  ProcessControl.signal_exact.answer_next(:failed(:other))
+  running.stop()
+  expect signals_sent().first_where(((pid, _)) => pid == 78) == (78, :term)
+}
+
 test "init is never signaled" {
   running = launch_daemon()
   set_children("1 ")
