@@ -13,7 +13,7 @@ None.
 7. A report never leaves out an inherited restriction that a role demands, and never names one that the service wasn't handed. That covers no_new_privs, the user, the group, the capabilities and the bounding set, and assumes an auditor with no file capabilities or set-ID bits.
 8. Naming them never changes a verdict.
 9. Whichever of SIGINT, SIGTERM, SIGHUP, SIGQUIT, SIGUSR1 and SIGUSR2 ends an audit, its report is printed and the service is stopped.
-10. A service never passes with fewer processes seen in a role, or more running in it, than the policy allows. A child in its first 100 ms that has yet to exec counts toward no limit.
+10. A service never passes with fewer processes seen in a role, or more running in it, than the policy allows. Those that run together through a whole sweep always count, except that a child in its first 100 ms that has yet to exec counts toward no limit.
 11. No process passes in a role that its parent may not start, even if that parent has exited or was never seen.
 12. `min_seen`, `max_running` and `may_start` never excuse anything, and a policy without them is judged by the other rules alone.
 13. No process passes that was seen breaking its running rules after its own grace period.
@@ -24,7 +24,7 @@ None.
 
 ## Other rules
 - A process has the shortest of its roles' grace periods, and no longer than it would have under the name of its program's file. A role's null `grace_ms` is the same as leaving it out.
-- The first process's launch name is the last part of the PROGRAM argument, cut to 15 bytes. To tell whether it exec'd before it was sampled, the auditor reads the exec's path from its memory. If that's refused, or the path ends in the same name, it counts as not having exec'd.
+- The first process's launch name is the last part of the PROGRAM argument, cut to 15 bytes. An exec before its first sample goes unnoticed if its memory can't be read, or if the exec's path ends in the same name.
 - A period can shrink at any sample. It only grows when the process shows a new program, and was still in its grace period, or a new child, at the sample before. A program that can't be read isn't a new one.
 - Each sample is judged by the period that the process had then, so a later change neither excuses nor condemns it.
 - A process of unknown role has to meet the rules of all the roles at once.

@@ -25,11 +25,11 @@ The demo starts a thread before it installs its filter, so the first audit says:
     Processes: 0 passed, 1 failed, 0 inconclusive
     Verdict: failed
 
-The audit ends when all the service's processes have exited, after `--duration 30s`, or at Ctrl-C or Ctrl-\\, and then stops whatever is left. SIGINT, SIGQUIT, SIGTERM, SIGHUP, SIGUSR1 and SIGUSR2 all end it in that way, with a report and the verdict's exit code. SIGKILL, or another fatal signal, gives no report, and still leaves the service's daemons running.
+The audit ends when all the service's processes have exited, after `--duration 30s`, or at Ctrl-C or Ctrl-\\, and then stops whatever is left. SIGINT, SIGQUIT, SIGTERM, SIGHUP, SIGUSR1 and SIGUSR2 all end it in that way, with a report and the verdict's exit code. It doesn't matter who sends them, so the service can end its own audit by signalling the auditor, as a daemon may to say that it's ready. SIGKILL, or another fatal signal, gives no report, and still leaves the service's daemons running.
 
 Each process that's running when the audit ends gets SIGTERM, and then two seconds before SIGKILL, whoever started it. The auditor returns once all have exited. A process that's started during that time may be saving its parent's state, so it gets SIGTERM only if it's orphaned, and is killed when the others' time is up.
 
-`--interval` sets the time between sweeps (20ms), and `--json` prints the report as JSON. The service's own output goes to standard error.
+`--interval` sets the time between sweeps (20ms), and `--json` prints the report as JSON. The service's own output goes to standard error, and it gets no descriptors above 2, even if the auditor was given some.
 
 | Exit code | Meaning |
 |-|-|
@@ -84,9 +84,9 @@ A process is held to its `startup` rules for its grace period, which is `grace_m
 | `allow_writable_code` | `false` | A mapping may be both writable and executable |
 | `open_files` | `[]` | What may be open: paths, `"socket"`, `"pipe"` or `"anon_inode:*"` |
 
-A sweep is one look at every process. A moment is covered if a sweep ended within `max_gap_ms` after it, and a pass needs `min_coverage_percent`. Both have the defaults shown above. A sweep takes roughly 120 µs for each process, 40 µs for each further thread and 3 µs for each descriptor, so a very large service needs a longer gap. Where the kcmp system call is refused, as in some containers, the descriptors are read again for each thread.
+A sweep is one look at every process. A moment is covered if a sweep ended within `max_gap_ms` after it, and a pass needs `min_coverage_percent`. Both have the defaults shown above. A sweep takes roughly 120 µs for each process, 40 µs for each further thread and 3 µs for each descriptor, and about a tenth more if any role has a `max_running`. So a very large service needs a longer gap. Where the kcmp system call is refused, as in some containers, the descriptors are read again for each thread.
 
-Sampling can miss a thread, a process or a file that comes and goes between two sweeps, and a sweep can miss a thread or a process while those around it keep exiting. /proc shows how many filters a thread has, but not what they allow. So this finds a service's mistakes, and doesn't contain a hostile one.
+Sampling can miss a thread, a process or a file that comes and goes between two sweeps, and a sweep can miss a thread or a process while those around it keep exiting. A file that a process has mapped and then closed isn't judged as an open file. /proc shows how many filters a thread has, but not what they allow. So this finds a service's mistakes, and doesn't contain a hostile one.
 
 ## A role with its own grace period
 
@@ -123,9 +123,9 @@ A role's `grace_ms` may be longer or shorter than the policy's, or 0. If it's le
 
 A new child is one that's in its first 100 ms, and has yet to exec. It's judged like any other process, usually under its parent's role, and its violations stand. But it counts toward no `max_running`, and it can leave that role behind by its exec. A child that's slower to exec, or a wrapper script, needs a period that covers it. If it's seen past its period first, it keeps those roles and gets no more time.
 
-**Match a slow role by `program` alone.** A name alone never earns a longer period. A process can rename itself before it's first sampled, so it never gets longer than it would under the name of its program's file. Until it execs, the first process also gets no longer than it would under the name that it was launched by.
+**Match a slow role by `program` alone.** A name alone never earns a longer period. A process can rename itself before it's first sampled, so it never gets longer than it would under the name of its program's file. Until it execs, the first process also gets no longer than it would under the name that it was launched by. To tell whether it has exec'd, the auditor reads the path that the kernel leaves in that process's memory.
 
-The cost is that a process that names itself may get the shortest period of any role, even of one that it has nothing to do with. That happens whenever its file's name, or the name that it was launched by, would match no role. If the slow role had `"name": "indexer"` in place of its program, a file called indexer would get 1500 ms. But a process that only took that name would get 200, and so would a script or a link called indexer, whose program is another file.
+The cost is that a process that names itself may get the shortest period of any role, even of one that it has nothing to do with. That happens whenever it would have no role under the name that it takes, the name of its file, or the name that it was launched by. If the slow role had `"name": "indexer"` in place of its program, a file called indexer would get 1500 ms. But a process that only took that name would get 200, and so would a script or a link called indexer, whose program is another file.
 
 A process's own period decides its stage, the doubt if it ends early, `max_running` and `may_start`. The JSON report gives each process's `"grace_ms"`: the period that it was held to at its last sample, rounded down to a whole millisecond.
 
@@ -189,8 +189,8 @@ For any policy, and any sweeps in order of time:
 - Every sweep is judged, and each sample goes into the history of its own process and no other.
 - A process passes exactly when every thread in every sample met the rules of its roles and stage, its last sample met its running rules, it was never over a limit, and its parent may start it. Who is over a limit, and whom a parent may start, are as described above, even if the parent has exited or was never sampled.
 - In each sample, a process is in its grace period exactly if its age is less than the period that it has then. No process passes that broke its running rules in a sample after that.
-- That period follows the table above, for the names and programs that were sampled. It never grows while the program stays the same, or once it has been seen to end, unless the process was a new child then.
-- When a new program is seen during startup, the period is no longer than the name of its file would give. Nor is the first process's longer than its launch name would give.
+- That period follows the table above, for the names and programs that were sampled. It never grows while the program stays the same. Nor does it once it has been seen to end, unless the process was a new child then.
+- When a new program is seen during startup, the period is no longer than the name of its file would give. If the first process's first sample has a launch name, its period is no longer than that name would give either.
 - If no role has its own `grace_ms`, every process has the policy's in every sample.
 - A process is held to the roles that it matches, or to every role if it matches none. It also keeps those that it had in any sample after its grace period, unless it left them behind as a new child, and has no others.
 - A pattern matches just as described above, and a list of capabilities allows just those that it names.
@@ -198,7 +198,7 @@ For any policy, and any sweeps in order of time:
 - A sample that has no threads, or lacks its program, mappings, children, an open file or a status field, rules out a pass. The fields are Name, Uid, Gid, Groups, the five capability sets, NoNewPrivs, Seccomp and Seccomp_filters.
 - The covered time is exactly the moments that a sweep ended within `max_gap_ms` after, so quick sweeps can't pay for a stall. Its share is rounded down to 0.1%, and no gap is longer than the longest one recorded.
 - The report's verdict is "passed" exactly when a process was sampled, all that were sampled passed, each role reached its `min_seen`, /proc hid no process, and coverage reached the policy's minimum. No other verdict has exit code 0.
-- A process is over a limit only if more than that many of the role's processes are known to have existed at one moment. A service never passes if more than that many, past their grace periods and not new children, were still running at the end of the sweep that sampled them.
+- A process is over a limit only if more than that many of the role's processes are known to have existed at one moment. A service never passes if more than that many, past their grace periods and not new children, were found still running at the end of the sweep that sampled them.
 - `min_seen`, `max_running` and `may_start` excuse nothing: a process that fails its own rules still fails, and so does its service. If no role has the last two, each process's verdict comes from its own samples alone.
 - The report lists a restriction as inherited exactly when some role's running rules restrict it, and the auditor's own status shows that it meets that rule. The list has no effect on the verdict.
 
