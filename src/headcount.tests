@@ -101,7 +101,7 @@ fn over_in_one_sweep(limit: Count, looks: [(Pid, Duration, Duration, Duration)])
   audit.excesses.keys().map(id => id.pid)
 }
 
-test "one that exits during a sweep still counts with those that surely existed when it was sampled" {
+test "one that exits during a sweep counts with those that surely existed at its sample" {
   expect over_in_one_sweep(0, [(12, 90ms, 102ms, 102ms)]) == [12]
   expect over_in_one_sweep(1, [(12, 90ms, 102ms, 102ms), (11, 0s, 105ms, 108ms)]) == [12]
 }

@@ -532,7 +532,7 @@ test "the first process has its launch name, unless its memory shows that it exe
   expect sweep_from([10]).samples[0].launch_name == "helper"
 }
 
-test "a process is known to outlast a sweep if any of its threads does, even partway through an exec" {
+test "a process outlasts a sweep if any of its threads does, even partway through an exec" {
   add_thread(10, 10, is_zombie: true)
   process = ProcessId { pid: 10, born: 0s }
   expect not is_still_running(process)

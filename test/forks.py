@@ -57,8 +57,8 @@ class Forks(unittest.TestCase):
         children("passed", idle + in_turn, roles)
 
         together = "fork [ exec ./decoder sleep 500 ] " * 2
-        verdicts = [child["verdict"] for child in children("failed", f"{idle}{together}wait", roles)]
-        self.assertEqual(verdicts.count("failed"), 1)
+        seen = children("failed", f"{idle}{together}wait", roles)
+        self.assertEqual([child["verdict"] for child in seen].count("failed"), 1)
 
 
 build_subject()

@@ -26,7 +26,8 @@ class Shutdown(unittest.TestCase):
         return seconds
 
     def test_worker_behind_a_shell(self):
-        self.end_audit("save-at-term state 50", 1, launch=["sh", "-c", './subject "$@"; true', "sh"])
+        shell = ["sh", "-c", './subject "$@"; true', "sh"]
+        self.end_audit("save-at-term state 50", 1, launch=shell)
 
     def test_supervisor_that_exits_at_once(self):
         seconds = self.end_audit(f"{TWO_WORKERS} sleep 30000", 2)
