@@ -54,7 +54,7 @@ class Forks(unittest.TestCase):
         }
         idle = "fork [ sleep 4000 ] " * 50
         in_turn = " ".join(["fork [ exec ./decoder sleep 50 ] wait"] * 60)
-        children("passed", idle + in_turn, roles)
+        children("passed", f"{idle}fork [ {in_turn} ] wait", roles)  # It reaps only decoders.
 
         together = "fork [ exec ./decoder sleep 500 ] " * 2
         seen = children("failed", f"{idle}{together}wait", roles)
