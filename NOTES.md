@@ -24,7 +24,7 @@ None.
 
 ## Other rules
 - A process has the shortest of its roles' grace periods, and no longer than it would have under the name of its program's file. A role's null `grace_ms` is the same as leaving it out.
-- The first process's launch name is the last part of the PROGRAM argument, cut to 15 bytes. An exec before its first sample goes unnoticed if its memory can't be read, or if the exec's path ends in the same name.
+- The first process's launch name is the last part of the PROGRAM argument, cut to 15 bytes. An exec before its first sample is known by a new command line. It goes unnoticed, and the launch name stays, if one of that line's first three words still gives that name, as a script's does, or if the line could be a title that was written over the old one.
 - A period can shrink at any sample. It only grows when the process shows a new program, and was still in its grace period, or a new child, at the sample before. A program that can't be read isn't a new one.
 - Each sample is judged by the period that the process had then, so a later change neither excuses nor condemns it.
 - A process of unknown role has to meet the rules of all the roles at once.

@@ -123,7 +123,7 @@ A role's `grace_ms` may be longer or shorter than the policy's, or 0. If it's le
 
 A new child is one that's in its first 100 ms, and has yet to exec. It's judged like any other process, usually under its parent's role, and its violations stand. But it counts toward no `max_running`, and it can leave that role behind by its exec. A child that's slower to exec, or a wrapper script, needs a period that covers it. If it's seen past its period first, it keeps those roles and gets no more time.
 
-**Match a slow role by `program` alone.** A name alone never earns a longer period. A process can rename itself before it's first sampled, so it never gets longer than it would under the name of its program's file. Until it execs, the first process also gets no longer than it would under the name that it was launched by. To tell whether it has exec'd, the auditor reads the path that the kernel leaves in that process's memory.
+**Match a slow role by `program` alone.** A name alone never earns a longer period. A process can rename itself before it's first sampled, so it never gets longer than it would under the name of its program's file. Until it execs, the first process also gets no longer than it would under the name that it was launched by.
 
 The cost is that a process that names itself may get the shortest period of any role, even of one that it has nothing to do with. That happens whenever it would have no role under the name that it takes, the name of its file, or the name that it was launched by. If the slow role had `"name": "indexer"` in place of its program, a file called indexer would get 1500 ms. But a process that only took that name would get 200, and so would a script or a link called indexer, whose program is another file.
 
@@ -203,7 +203,7 @@ For any policy, and any sweeps in order of time:
 - The report lists a restriction as inherited exactly when some role's running rules restrict it, and the auditor's own status shows that it meets that rule. The list has no effect on the verdict.
 
 These rules go by the name and the program's path in each sample, which leaves two ways for a process to pass when it shouldn't:
-- **A later process's first name may never be seen.** So a child that's run through a link of another name can gain time by renaming itself at once, up to what the name of its program's file would give. So can the first process, once it has exec'd.
+- **A later process's first name may never be seen.** So a child that's run through a link of another name can gain time by renaming itself at once, up to what the name of its program's file would give. So can the first process, once it has exec'd, or if it forges a new command line before it's first sampled.
 - **A file that changes before it's seen has only its new path.** If no earlier path was seen, a process has the one that /proc shows, which ends in " (deleted)" if the file was replaced or removed. It then misses a role that has the exact path. If a role such as `"/srv/bin/*"` still matches, it gets that role's rules and period alone.
 
 ## What's only tested

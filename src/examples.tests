@@ -79,9 +79,10 @@ pub data StatFields {
   flags: Int = 0,
   ticks: Int = 0,
   stack: Int = 0,
+  command_line_size: Int = 0,
 }
 
 pub fn StatFields.line(self) -> Text {
   "{@id} ({@name}) S {@parent} 7 7 0 -1 {@flags} 0 0 0 0 0 0 0 0 20 0 1 0 {@ticks} 0 0 0 1 1"
-    + " {@stack}{" 0".repeat(22)} {@stack + 100} 0\n"
+    + " {@stack}{" 0".repeat(20)} {@command_line_size} 0 {@stack + 100} 0\n"
 }

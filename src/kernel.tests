@@ -4,11 +4,12 @@ import tasks
 import unix { FakeProcess, Process }
 import ./audit { Audit }
 import ./examples { StatFields, confined_lines }
+import ./first_process { Launch }
 import ./links { FileId, LinkError, Links }
 import ./policy { Policy, Role, unrestricted }
 import ./programs { Programs }
 import ./sample { Pid, Sweep }
-import ./sampler { Launch }
+import ./sampler
 
 const first_pid = 10
 const auditor_pid = 4242
@@ -72,6 +73,7 @@ fn Kernel.show(self, pid: Pid) {
     flags: if task.has_yet_to_exec { 0x40 } else { 0 },
     ticks: task.born / 10ms,
     stack: 16 * task.exec_number,
+    command_line_size: task.exec_path.size + 1,
   }
 
   folder = "/proc/{pid}/task/{pid}"
@@ -80,7 +82,7 @@ fn Kernel.show(self, pid: Pid) {
   Fs.write_file("{folder}/maps", "1000-2000 r-xp 0 0:0 0\n")
   Fs.write_file("{folder}/exe", @files[task.file])
   Fs.write_file("{folder}/inode", "{task.file}")
-  Fs.write_file("{folder}/mem", "=".repeat(stat.stack + 100) + task.exec_path)
+  Fs.write_file("{folder}/cmdline", "{task.exec_path}\0")
   Fs.write_file("{folder}/fd/0", "")
   @show_children(pid)
   @show_children(task.parent)
@@ -139,7 +141,7 @@ data Auditor { first: Launch, audit: Audit, programs: Programs = Programs() }
 
 fn Auditor.new(kernel: Kernel, roles: [(Text, Role)]) -> Auditor {
   Auditor {
-    first: Launch { pid: first_pid, name: kernel.tasks[first_pid].name },
+    first: Launch(first_pid, kernel.tasks[first_pid].exec_path, []),
     audit: Audit.new(Policy { grace: 200ms, roles: Map.of_pairs(roles) }, sampler.now()),
   }
 }

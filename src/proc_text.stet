@@ -7,6 +7,7 @@ pub data Stat {
   parent: Int,
   born: Duration,
   layout: Layout?,
+  command_line_size: Int,
   has_yet_to_exec: Bool,  // Only a main thread's says this of its process.
   is_exiting: Bool,
   has_left: Bool,  // It has left its program: it's exiting, or is partway through an exec.
@@ -23,6 +24,8 @@ const start_time_field = 19
 const code_start_field = 23
 const code_end_field = 24
 const stack_start_field = 25
+const command_line_start_field = 45
+const command_line_end_field = 46
 const environment_end_field = 48
 
 pub fn parse_stat(text: [u8]) -> Stat? {
@@ -36,6 +39,8 @@ pub fn parse_stat(text: [u8]) -> Stat? {
   code_start = try (try fields.get(code_start_field)).to_u64()
   code_end = try (try fields.get(code_end_field)).to_u64()
   stack_start = try (try fields.get(stack_start_field)).to_u64()
+  command_line_start = try (try fields.get(command_line_start_field)).parse_digits(10)
+  command_line_end = try (try fields.get(command_line_end_field)).parse_digits(10)
   environment_end = try (try fields.get(environment_end_field)).to_u64()
 
   // An exec sets these last. A program's file can put its code at 0, but not its environment. A
@@ -51,6 +56,7 @@ pub fn parse_stat(text: [u8]) -> Stat? {
     } else {
       Layout { code_start, stack_start, environment_end }
     },
+    command_line_size: command_line_end - command_line_start,
     has_yet_to_exec: (flags & forked_flag) != 0,
     is_exiting,
     has_left: is_exiting or is_in_exec,

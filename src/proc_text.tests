@@ -11,6 +11,7 @@ test "a name can't change the other fields of stat" {
     parent: 1,
     born: 12340ms,
     layout,
+    command_line_size: 0,
     has_yet_to_exec: false,
     is_exiting: false,
     has_left: false,
@@ -47,6 +48,7 @@ test "reads a stat that a kernel wrote" {
       stack_start: 140731182253536,
       environment_end: 140731182264271,
     },
+    command_line_size: 43,
     has_yet_to_exec: false,
     is_exiting: false,
     has_left: false,

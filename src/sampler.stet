@@ -4,18 +4,15 @@
 import io
 import unix { Process }
 import ./audit { Audit }
+import ./first_process { Launch }
 import ./links { LinkError, Links }
-import ./policy { name_by_path }
 import ./proc_text { Stat }
 import ./programs { Programs }
 import ./sample { Image, Origin, Pid, ProcessId, Sample, Sweep, Thread }
 import ./status { Status }
 
-// The process that the auditor launched, and the name that it began with.
-pub data Launch { pid: Pid, name: Text }
-
 // A process that has been listed, and is yet to be sampled.
-data Child { pid: Pid, origin: Origin, launch_name: Text? = none }
+data Child { pid: Pid, origin: Origin, launch: Launch? = none }
 
 // How a process was when a look at it began.
 data Opening {
@@ -40,8 +37,6 @@ type Outcome = sampled(Sample) | hidden | left
 
 // How often to try reading a process that keeps changing, before it counts as unreadable.
 const attempts = 3
-
-const max_path_bytes = 4096  // The kernel's PATH_MAX.
 
 // Uses the clock that the kernel gives a process's time of birth by.
 pub fn now() -> Duration { Process.read_clock(:since_boot) / 1000 * 1us }
@@ -142,7 +137,7 @@ fn is_still_running(process: ProcessId) -> Bool {
 
 fn own_children(pids: [Pid], first: Launch?) -> List<Child> {
   pids.map(pid => if first?.pid == pid {
-    Child { pid, origin: :launched, launch_name: first?.name }
+    Child { pid, origin: :launched, launch: first }
   } else {
     Child { pid, origin: :orphaned }
   })
@@ -238,25 +233,14 @@ fn open_look(listed: Child) -> Opening? {
   taken = now()
   stat = try read_stat(pid, pid)
   (image, program) = find_program(pid, stat)
-  launch_name = if listed.launch_name is some(name) and not has_execed_since(pid, stat, name) {
-    name
-  } else {
-    none
-  }
-
+  launch_name = find_launch_name(listed, stat)
   Opening { id: ProcessId { pid, born: stat.born }, taken, stat, image, program, launch_name }
 }
 
-// The first process may exec before it's ever sampled, as env does. The kernel leaves the path that
-// was exec'd just after the environment, where no rename changes it. It's false if there's no
-// telling.
-fn has_execed_since(pid: Pid, stat: Stat, launch_name: Str) -> Bool {
-  layout = stat.layout else return false
-  address = Int.of(layout.environment_end) else return false
-  var bytes = List.filled(max_path_bytes, u8(0))
-  _ = io.open("/proc/{pid}/task/{pid}/mem").read_at(address, edit bytes) catch _ { return false }
-  path = bytes.cut(0).0
-  not path.is_empty() and name_by_path(path.utf8_lossy()) != launch_name
+fn find_launch_name(listed: Child, stat: Stat) -> Text? {
+  launch = try listed.launch
+  command_line = read_file(listed.pid, listed.pid, "cmdline") else return launch.name
+  if launch.has_execed(command_line, stat.command_line_size) { none } else { launch.name }
 }
 
 // The image is read before the path, so that an exec can't leave a new image with the old path.

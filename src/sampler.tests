@@ -123,7 +123,7 @@ fn add_thread(pid: Pid, id: Pid, children: Str = "", is_zombie: Bool = false) {
   Fs.write_file("{folder}/children", children)
 }
 
-const launch = Launch { pid: 10, name: "helper" }
+const launch = Launch(10, "/bin/helper", [])
 
 fn sweep_from(roots: [Pid], first: Launch? = launch, inherited_filters: u32 = 0) -> Sweep {
   var programs = Programs()
@@ -520,15 +520,14 @@ test "a child that moves before it's listed is put down to whoever adopted it" {
   expect origins(sweep_from([10])) == [(10, :launched), (30, origin)]
 }
 
-test "the first process has its launch name, unless its memory shows that it exec'd another" {
+test "the first process has its launch name, unless its command line shows an exec" {
   add_thread(10, 10, "20 ")
   add_thread(20, 20)
-  (path, expected) =
-    each<(Text, Text?)>(("/bin/helper", "helper"), ("", "helper"), ("./other", none))
-  memory = "/proc/10/task/10/mem"
-  Fs.write_file(memory, "{"=".repeat(100)}{path}\0after")
+  (line, expected) = each<(Text, Text?)>(("/bin/helper\0", "helper"), ("./other\0", none))
+  Fs.write_file("/proc/10/task/10/stat", StatFields { id: 10, command_line_size: line.size }.line())
+  Fs.write_file("/proc/10/task/10/cmdline", line)
   expect sweep_from([10]).samples.map(sample => sample.launch_name) == [expected, none]
-  Fs.denied = [memory]
+  Fs.denied = ["/proc/10/task/10/cmdline"]
   expect sweep_from([10]).samples[0].launch_name == "helper"
 }
 

@@ -3,10 +3,10 @@ import error
 import exec
 import tasks
 import unix { ProcessControl, SignalKind }
-import ./policy { name_by_path }
+import ./first_process { Launch }
 import ./proc_text { tick }
 import ./sample { Pid, ProcessId }
-import ./sampler { Launch }
+import ./sampler
 
 // How long processes get between SIGTERM and SIGKILL.
 const time_to_exit = 2s
@@ -19,7 +19,7 @@ const listing_attempts = 3
 
 pub type Service {
   child: exec.Child,
-  name: Text,                                  // The one that the first process began with.
+  launch: Launch,
   pub readonly bystanders: List<Pid>,          // The auditor's children from before the launch.
   pub readonly exit: exec.StopResult? = none,  // How the first process ended, once it has.
 }
@@ -42,7 +42,10 @@ pub fn launch(program: Setting, arguments: [Text]) -> Service {
     Exec.standard_stream(:error) else fail error.other("can't share standard error")
   options = exec.Start { output: :conn(standard_error), error: :inherit, group: :new_session }
   match exec.start(exec.any_program(program, arguments), options) {
-    :started(child) => Service { child, name: name_by_path(program), bystanders }
+    :started(child) => {
+      pid = Pid.of(Exec.pid(child)) else panic("it has yet to be reaped")
+      Service { child, launch: Launch(pid, program, arguments), bystanders }
+    }
     :not_runnable => fail error.other("{program} isn't a program")
     :failed(cause) => fail error.other("can't start {program}: {cause}")
   }
@@ -57,7 +60,7 @@ pub fn Service.roots(edit self) -> List<Pid>? {
 
 // Returns none once the first process has been reaped, since its ID may then be reused.
 pub fn Service.first(self) -> Launch? {
-  if @exit is none { Launch { pid: try Pid.of(Exec.pid(@child)), name: @name } } else { none }
+  if @exit is none and Exec.pid(@child) == @launch.pid { @launch } else { none }
 }
 
 // Nothing is reaped during the listing, so if it's empty, there are no descendants left.

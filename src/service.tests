@@ -1,7 +1,7 @@
 import exec { FakeExec, Orphan, Script, Scripts }
 import sim
 import system { FakeDisk, FakeLog }
-import unix { FakeProcess, Process, SignalKind }
+import unix { FakeProcess, Process, SignalKind, first_child_pid }
 import ./examples { StatFields }
 
 with Exec, Scripts = FakeExec.new(),
@@ -20,7 +20,7 @@ fn launch_daemon() -> Service {
   Process.live_pids = [5, 77, 78]
   command = exec.any_program("daemon", [])
   :started(child) = exec.start(command, exec.Start {}) else fail error.other("it didn't start")
-  Service { child, name: "daemon", bystanders: [5] }
+  Service { launch: Launch(first_child_pid, "daemon", []), child, bystanders: [5] }
 }
 
 fn signals_sent() -> List<(Int, SignalKind)> {
@@ -102,7 +102,7 @@ test "the first process's group is asked, and has its time, even if /proc can't 
   :started(child) = exec.start(exec.any_program("server", []), exec.Start { group: :new_session })
     else panic("it's registered")
   began = sampler.now()
-  Service { child, name: "server", bystanders: [] }.stop()
+  Service { launch: Launch(first_child_pid, "server", []), child, bystanders: [] }.stop()
   expect Exec.signals.first() == :term and sampler.now() >= began + 2s and Log.lines.size == 1
 }
 
