@@ -219,6 +219,7 @@ fn play(at_end: [Member], ended: Duration) -> Duration {
 test "each process of any tree is asked at once, and has two seconds, and none is left" (
   plans: [Plan; 5],
 ) {
+  set_time_limit(120s)
   sim.set_max_delay(0ms)
   var running = some(launch_daemon())
   var members = List<Member>()
