@@ -3,6 +3,7 @@ import json
 import os
 import struct
 import subprocess
+import tempfile
 from pathlib import Path
 
 EXIT_CODES = {"passed": 0, "failed": 1, "inconclusive": 3}
@@ -51,9 +52,15 @@ def build_codeless():
     Path("codeless").chmod(0o755)
 
 
+def auditor_command(policy):
+    """Each auditor gets a policy file of its own, so that several can run side by side."""
+    with tempfile.NamedTemporaryFile("w", suffix=".json", dir=".", delete=False) as file:
+        json.dump(policy, file)
+    return [os.environ["PROGRAM"], "--policy", os.path.basename(file.name)]
+
+
 def start(steps, options=(), wrapper=(), launch=("./subject",), **policy):
-    Path("policy.json").write_text(json.dumps({**POLICY, **policy}))
-    auditor = [*wrapper, os.environ["PROGRAM"], "--json", "--policy", "policy.json", *options]
+    auditor = [*wrapper, *auditor_command({**POLICY, **policy}), "--json", *options]
     command = [*auditor, *launch, *steps.split(" ")]
     return subprocess.Popen(command, stdout=subprocess.PIPE, stderr=subprocess.PIPE)
 

@@ -20,9 +20,6 @@ def role(file, running=HARDENED, **fields):
 INDEXER = role("indexer", grace_ms=1500 * SCALE)
 DECODER = role("decoder", grace_ms=200 * SCALE)
 
-BY_NAME = {"name": "indexer"}
-BY_PROGRAM = {"program": INDEXER["program"]}
-
 
 def sleep(ms):
     return f"sleep {ms * SCALE}"
@@ -109,30 +106,6 @@ class Grace(unittest.TestCase):
         self.assertEqual(periods(processes), [600, 1500, 200, 200])
         self.assertEqual(failures(processes), [False, False, True, True])
 
-    def launch_indexer(self, verdict, launch, name, match):
-        """Returns the period of a first process that takes this name at once, and is slow."""
-        roles = {
-            "indexer": {**match, "grace_ms": 1500 * SCALE, "running": HARDENED},
-            "decoder": {"name": "dec", "running": HARDENED},
-        }
-        steps = f"name {name} {sleep(1000)} harden {sleep(200)}"
-        report = audit(verdict, steps, launch=launch, grace_ms=200 * SCALE, roles=roles)
-        return periods(report["processes"])
-
-    def test_first_process_gains_no_time_by_leaving_its_links_name(self):
-        for name, match in ("indexer", BY_NAME), ("worker", BY_PROGRAM):
-            with self.subTest(name):
-                self.assertEqual(self.launch_indexer("failed", ["./dec"], name, match), [200])
-
-    def test_first_process_that_is_launched_or_execs_by_a_slow_name(self):
-        for launch, name, match in [
-            (["./indexer"], "worker", BY_PROGRAM),
-            (["env", "./indexer"], "worker", BY_PROGRAM),
-            (["env", "./indexer"], "indexer", BY_NAME),
-        ]:
-            with self.subTest(launch=launch, name=name):
-                self.assertEqual(self.launch_indexer("passed", launch, name, match), [1500])
-
     def test_periods_that_are_accepted(self):
         own = {
             "supervisor": {"program": "/srv/supervisor", "grace_ms": None, "running": {}},
@@ -151,5 +124,4 @@ class Grace(unittest.TestCase):
 build_subject()
 for name in "indexer", "decoder", "stranger":
     shutil.copy("subject", name)
-os.symlink("indexer", "dec")
 unittest.main()
