@@ -34,6 +34,11 @@ POLICY = {
 }
 
 
+def role(file, running=HARDENED, **fields):
+    """Matches the processes that run this file."""
+    return {"program": os.path.realpath(file), "running": running, **fields}
+
+
 def build_subject():
     """Links statically, so that the subject opens no files but those that its steps name."""
     source = Path(__file__).with_name("subject.c")
@@ -78,6 +83,14 @@ def finish(auditor, verdict):
 
 def audit(verdict, steps, **settings):
     return finish(start(steps, **settings), verdict)
+
+
+def assert_launch_fails(policy, program, options=(), wrapper=()):
+    """Checks that the auditor accepts the policy, blames the program, and prints no report."""
+    command = [*wrapper, *auditor_command(policy), *options, program]
+    outcome = subprocess.run(command, capture_output=True, text=True, timeout=50)
+    assert (outcome.returncode, outcome.stdout) == (2, ""), outcome
+    assert program in outcome.stderr, outcome
 
 
 def problems(report):

@@ -1,15 +1,9 @@
 #!/usr/bin/env python3
 """Audits a real supervisor with no grace period, whose children come and go during sweeps."""
-import os
 import shutil
 import unittest
 
-from auditing import ANYTHING, HARDENED, audit, build_subject
-
-
-def role(file, running, **fields):
-    return {"program": os.path.realpath(file), "running": running, **fields}
-
+from auditing import ANYTHING, HARDENED, audit, build_subject, role
 
 ROLES = {
     "supervisor": role("subject", ANYTHING, grace_ms=0, max_running=1),

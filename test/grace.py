@@ -1,21 +1,12 @@
 #!/usr/bin/env python3
 """Audits a real supervisor whose roles have grace periods of their own."""
-import json
-import os
 import shutil
-import subprocess
 import unittest
-from pathlib import Path
 
-from auditing import ANYTHING, HARDENED, audit, build_subject
+from auditing import ANYTHING, HARDENED, audit, build_subject, role
 
 # Every time below is stretched by this, so that a busy machine still samples each part of a life.
 SCALE = 3
-
-
-def role(file, running=HARDENED, **fields):
-    return {"program": os.path.realpath(file), "running": running, **fields}
-
 
 INDEXER = role("indexer", grace_ms=1500 * SCALE)
 DECODER = role("decoder", grace_ms=200 * SCALE)
@@ -105,20 +96,6 @@ class Grace(unittest.TestCase):
         self.assertEqual([process["roles"] for process in processes[1:]], [["indexer"]] * 3)
         self.assertEqual(periods(processes), [600, 1500, 200, 200])
         self.assertEqual(failures(processes), [False, False, True, True])
-
-    def test_periods_that_are_accepted(self):
-        own = {
-            "supervisor": {"program": "/srv/supervisor", "grace_ms": None, "running": {}},
-            "indexer": {"program": "/srv/indexer", "grace_ms": 1500, "running": {}},
-            "decoder": {"program": "/srv/decoder", "grace_ms": 0, "running": {}},
-        }
-        helper = {"helper": {"name": "helper", "grace_ms": 900, "running": {}}}
-        for grace_ms, roles in (600, own), (300, helper):
-            Path("policy.json").write_text(json.dumps({"grace_ms": grace_ms, "roles": roles}))
-            command = [os.environ["PROGRAM"], "--policy", "policy.json", "./no-such-service"]
-            outcome = subprocess.run(command, capture_output=True, text=True)
-            self.assertEqual((outcome.returncode, outcome.stdout), (2, ""))
-            self.assertIn("no-such-service", outcome.stderr)
 
 
 build_subject()

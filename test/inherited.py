@@ -7,7 +7,7 @@ import subprocess
 import unittest
 from pathlib import Path
 
-from auditing import audit, build_subject, problems
+from auditing import assert_launch_fails, audit, build_subject, problems
 
 DEMO = Path(__file__).parent.parent / "demo"
 NOTE = "Note: the service inherited these, so the audit can't show that it sets them: "
@@ -63,11 +63,8 @@ class Inherited(unittest.TestCase):
 
     def test_refusal_has_no_note(self):
         policy = {"grace_ms": 300, "roles": {"helper": {"name": "helper", "running": {}}}}
-        Path("policy.json").write_text(json.dumps(policy))
-        for flags in [], ["--json"]:
-            refusal = run(CONTAINER, *flags, "--policy", "policy.json", "./no-such-service")
-            self.assertEqual((refusal.returncode, refusal.stdout), (2, ""))
-            self.assertIn("no-such-service", refusal.stderr)
+        for options in [], ["--json"]:
+            assert_launch_fails(policy, "./no-such-service", options, wrapper=CONTAINER)
 
 
 if is_capable_root():

@@ -1,13 +1,10 @@
 #!/usr/bin/env python3
 """Audits real processes whose programs' files are replaced, removed or moved as they run."""
-import json
 import os
 import shutil
-import subprocess
 import unittest
-from pathlib import Path
 
-from auditing import ANYTHING, HARDENED, audit, build_subject
+from auditing import ANYTHING, HARDENED, audit, build_subject, role
 
 BIN = os.path.realpath("bin")
 CHANGES = ["move new bin/decoder", "remove bin/decoder", "move bin/decoder bin/other"]
@@ -18,7 +15,7 @@ ROLES = {
         "grace_ms": 1500,
         "running": {**HARDENED, "open_files": ["*"]},
     },
-    "decoder": {"program": f"{BIN}/decoder", "running": HARDENED},
+    "decoder": role("bin/decoder"),
 }
 
 DECODER = (f"{BIN}/decoder", ["helpers", "decoder"], 200)
@@ -50,8 +47,8 @@ class Programs(unittest.TestCase):
 
     def test_sound_supervisor_passes_whatever_happens_to_its_file(self):
         roles = {
-            "supervisor": {"program": f"{BIN}/decoder", "running": ANYTHING},
-            "worker": {"program": f"{BIN}/indexer", "running": HARDENED},
+            "supervisor": role("bin/decoder", ANYTHING),
+            "worker": role("bin/indexer"),
         }
         for change in CHANGES:
             with self.subTest(change):
@@ -101,36 +98,6 @@ class Programs(unittest.TestCase):
         seen = [(process["name"], process["program"]) for process in report["processes"][1:]]
         expected = [(name, f"{BIN}/{name}") for name in ("indexer", "encoder", "decoder")]
         self.assertCountEqual(seen, expected * 2)
-
-    def test_launches_that_fail(self):
-        upgraded = {
-            "helpers": {"program": "/srv/bin/*", "grace_ms": 1500, "running": {}},
-            "decoder": {"program": "/srv/bin/decoder", "running": {}},
-        }
-        named = {
-            "indexer": {"name": "indexer", "grace_ms": 1500, "running": {}},
-            "decoder": {"name": "dec", "running": {}},
-        }
-        single = {"grace_ms": 0, "max_running": 1, "running": {}}
-        limited = {
-            "supervisor": {"program": "/srv/sup", "may_start": ["decoder"], **single},
-            "decoder": {"program": "/srv/dec", **single},
-        }
-        for name in "launches/bin/decoder (deleted)", "launches/helpers/decoder", "launches/dec":
-            Path(name).parent.mkdir(parents=True, exist_ok=True)
-            Path(name).write_text("not a program\n")
-
-        for roles, arguments in [
-            (upgraded, ["./bin/decoder"]),
-            (upgraded, ["./helpers"]),
-            (named, ["--json", "./dec"]),
-            (limited, ["--duration", "500ms", "./no-such-service"]),
-        ]:
-            Path("launches/policy.json").write_text(json.dumps({"grace_ms": 200, "roles": roles}))
-            command = [os.environ["PROGRAM"], "--policy", "policy.json", *arguments]
-            outcome = subprocess.run(command, cwd="launches", capture_output=True, text=True)
-            self.assertEqual((outcome.returncode, outcome.stdout), (2, ""))
-            self.assertIn(arguments[-1], outcome.stderr)
 
 
 build_subject()

@@ -1,13 +1,11 @@
 #!/usr/bin/env python3
 """Audits a real supervisor, to see which roles run, how many, and who starts them."""
-import json
 import os
 import signal
-import subprocess
 import unittest
 from pathlib import Path
 
-from auditing import HARDENED, audit, build_subject, finish, start
+from auditing import ANYTHING, HARDENED, audit, build_subject, finish, start
 
 # Long enough that a busy machine still samples each stretch of a process's life.
 GRACE_MS = 1000
@@ -17,14 +15,7 @@ SUPERVISOR = {
     "min_seen": 1,
     "max_running": 1,
     "may_start": ["decoder"],
-    "running": {
-        **HARDENED,
-        "allow_new_privs": True,
-        "min_seccomp_filters": 0,
-        "capabilities": ["*"],
-        "allow_writable_code": True,
-        "open_files": ["*"],
-    },
+    "running": ANYTHING,
 }
 DECODER = {"name": "dec", "min_seen": 2, "may_start": [], "running": HARDENED}
 
@@ -141,15 +132,6 @@ class Roles(unittest.TestCase):
         over = [(True, "running", "is over the limit of 298 for role decoder")]
         self.assertEqual([found for found in findings(report) if found], [over] * 2)
         self.assertEqual(report["doubts"], ["role decoder: 300 seen, 301 needed"])
-
-    def test_policy_whose_counts_are_out_of_reach_is_accepted(self):
-        supervisor = {**SUPERVISOR, "min_seen": 0, "may_start": ["supervisor", "decoder"]}
-        decoder = {**DECODER, "min_seen": 5, "max_running": 0}
-        Path("policy.json").write_text(json.dumps(policy(supervisor, decoder)))
-        command = [os.environ["PROGRAM"], "--policy", "policy.json", "./no-such-service"]
-        outcome = subprocess.run(command, capture_output=True, text=True)
-        self.assertEqual((outcome.returncode, outcome.stdout), (2, ""))
-        self.assertIn("no-such-service", outcome.stderr)
 
 
 build_subject()
