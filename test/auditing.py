@@ -70,6 +70,14 @@ def start(steps, options=(), wrapper=(), launch=("./subject",), **policy):
     return subprocess.Popen(command, stdout=subprocess.PIPE, stderr=subprocess.PIPE)
 
 
+def start_ready(steps, **settings):
+    """Returns once the subject has taken its `say-ready` step."""
+    auditor = start(steps, **settings)
+    line = auditor.stderr.readline()
+    assert line == b"ready\n", line
+    return auditor
+
+
 def finish(auditor, verdict):
     """Returns the report, after checking its verdict and the exit code."""
     output, errors = auditor.communicate(timeout=50)

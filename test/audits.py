@@ -7,11 +7,10 @@ import time
 import unittest
 from pathlib import Path
 
-from auditing import audit, build_codeless, build_subject, finish, problems, start
+from auditing import audit, build_codeless, build_subject, finish, problems, start, start_ready
 
 NO_FILTER = "has too few seccomp filters"
 CONFINED_AUDITOR = ["./subject", "harden", "exec"]
-ENDING_SIGNALS = [signal.Signals[f"SIG{name}"] for name in "INT TERM HUP QUIT USR1 USR2".split()]
 
 
 def logging_to(path):
@@ -154,7 +153,7 @@ class Audits(unittest.TestCase):
     def test_quick_sweeps_do_not_pay_for_a_stall(self):
         options = ["--interval", "1ms", "--duration", "3s"]
         steps = "harden say-ready sleep 30000"
-        auditor = self.start_ready(steps, options=options, min_coverage_percent=90)
+        auditor = start_ready(steps, options=options, min_coverage_percent=90)
         auditor.send_signal(signal.SIGSTOP)
         os.waitpid(auditor.pid, os.WUNTRACED)
         time.sleep(1)
@@ -163,89 +162,10 @@ class Audits(unittest.TestCase):
         self.assertGreaterEqual(coverage["longest_gap_ms"], 1000)
         self.assertLessEqual(coverage["percent"] / 100, 1 - 900 / (coverage["run_ms"] + 1))
 
-    def test_time_limit_stops_the_whole_service(self):
-        steps = "harden fork [ setsid ignore-term sleep 30000 ] sleep 30000"
-        report = audit("passed", steps, options=["--duration", "900ms"])
-        self.assertEqual(len(report["processes"]), 2)
-        self.assert_stopped(report)
-
-    def test_daemon_that_keeps_forking_is_reported_on_and_stopped(self):
-        steps = "fork [ setsid relay 15 say-ready ] sleep 30000"
-        report = audit("failed", steps, options=["--duration", "2s"])
-        first = max(report["processes"], key=lambda process: process["samples"])
-        self.assertEqual(first["verdict"], "failed")
-
-    def test_earlier_child_of_the_auditor_is_left_alone(self):
-        wrapper = ["sh", "-c", 'sleep 20 >/dev/null 2>&1 & echo $! >bystander; exec "$@"', "sh"]
-        report = audit("passed", "harden sleep 600", wrapper=wrapper)
-        pid = int(Path("bystander").read_text())
-        self.assertIn("(sleep) S", Path(f"/proc/{pid}/stat").read_text())
-        os.kill(pid, signal.SIGKILL)
-        self.assertEqual(len(report["processes"]), 1)
-
-    def test_interrupt_still_reports(self):
-        for number in ENDING_SIGNALS:
-            with self.subTest(number.name):
-                auditor = self.start_ready("harden report-term say-ready sleep 30000")
-                auditor.send_signal(number)
-                self.assertEqual(auditor.stderr.readline(), b"stopped\n")
-                report = finish(auditor, "passed")
-                self.assertEqual(report["ending"], "The audit was interrupted.")
-                self.assert_stopped(report)
-
-    def test_interrupt_stops_a_daemon(self):
-        steps = "harden fork [ setsid sleep 600 say-ready sleep 30000 ] sleep 30000"
-        for number in ENDING_SIGNALS:
-            with self.subTest(number.name):
-                auditor = self.start_ready(steps)
-                auditor.send_signal(number)
-                report = finish(auditor, "passed")
-                self.assertEqual(report["ending"], "The audit was interrupted.")
-                stages = [process["stage"] for process in report["processes"]]
-                self.assertEqual(stages, ["running", "running"])
-                self.assert_stopped(report)
-
-    def test_more_signals_do_not_cut_the_shutdown_short(self):
-        daemon = "fork [ setsid ignore-term sleep 600 say-ready sleep 30000 ]"
-        auditor = self.start_ready(f"report-term {daemon} sleep 30000")
-        auditor.send_signal(signal.SIGQUIT)
-        self.assertEqual(auditor.stderr.readline(), b"stopped\n")
-        for number in ENDING_SIGNALS:
-            auditor.send_signal(number)
-        self.assert_stopped(finish(auditor, "failed"))
-
-    def test_repeated_signal_costs_neither_the_report_nor_the_exit_code(self):
-        for number in signal.SIGQUIT, signal.SIGUSR1, signal.SIGUSR2:
-            with self.subTest(number.name):
-                auditor = self.start_ready("harden say-ready sleep 30000")
-                while auditor.poll() is None:
-                    auditor.send_signal(number)
-                    time.sleep(0.0001)
-                self.assert_stopped(finish(auditor, "passed"))
-
     def test_exit_status_is_reported_but_not_judged(self):
         report = audit("passed", "harden sleep 600 exit 7")
         self.assertIn("The first process exited with 7.", report["ending"])
 
-    def test_service_is_out_of_reach_of_the_terminal(self):
-        auditor = self.start_ready("harden say-ready sleep 30000")
-        tasks = Path(f"/proc/{auditor.pid}/task")
-        (pid,) = "".join(path.read_text() for path in tasks.glob("*/children")).split()
-        session, standard_input = os.getsid(int(pid)), os.readlink(f"/proc/{pid}/fd/0")
-        auditor.terminate()
-        finish(auditor, "passed")
-        self.assertEqual((session, standard_input), (int(pid), "/dev/null"))
 
-    def start_ready(self, steps, **settings):
-        auditor = start(steps, **settings)
-        self.assertEqual(auditor.stderr.readline(), b"ready\n")
-        return auditor
-
-    def assert_stopped(self, report):
-        for process in report["processes"]:
-            self.assertFalse(Path(f"/proc/{process['pid']}").exists())
-
-
-signal.signal(signal.SIGHUP, signal.SIG_DFL)  # In case this script runs under nohup.
 build_subject()
 unittest.main()

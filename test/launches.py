@@ -1,9 +1,10 @@
 #!/usr/bin/env python3
-"""Launches services that can't start, under policies that have to be accepted first."""
+"""Launches real services, to see what they start with, and what's said when they can't start."""
+import os
 import unittest
 from pathlib import Path
 
-from auditing import ANYTHING, HARDENED, assert_launch_fails
+from auditing import ANYTHING, HARDENED, assert_launch_fails, build_subject, finish, start_ready
 
 
 def policy(grace_ms, **roles):
@@ -18,6 +19,17 @@ def write_text_file(path):
 
 
 class Launches(unittest.TestCase):
+    def test_service_is_out_of_reach_of_the_terminal(self):
+        auditor = start_ready("harden say-ready sleep 30000")
+        tasks = Path(f"/proc/{auditor.pid}/task")
+        (pid,) = "".join(path.read_text() for path in tasks.glob("*/children")).split()
+        session, standard_input = os.getsid(int(pid)), os.readlink(f"/proc/{pid}/fd/0")
+        auditor.terminate()
+        finish(auditor, "passed")
+        self.assertEqual((session, standard_input), (int(pid), "/dev/null"))
+
+
+class FailedLaunches(unittest.TestCase):
     def test_periods_that_are_accepted(self):
         own = policy(
             600,
@@ -64,4 +76,5 @@ class Launches(unittest.TestCase):
         assert_launch_fails(by_name, "./dec", ["--json"])
 
 
+build_subject()
 unittest.main()

@@ -5,7 +5,7 @@ import signal
 import unittest
 from pathlib import Path
 
-from auditing import ANYTHING, HARDENED, audit, build_subject, finish, start
+from auditing import ANYTHING, HARDENED, audit, build_subject, finish, start_ready
 
 # Long enough that a busy machine still samples each stretch of a process's life.
 GRACE_MS = 1000
@@ -106,8 +106,7 @@ class Roles(unittest.TestCase):
             (without(decoder, "may_start"), "passed", []),
         ]:
             # The auditor is suspended for as long as the middle process lives.
-            auditor = start(steps, **policy(decoder=role))
-            self.assertEqual(auditor.stderr.readline(), b"ready\n")
+            auditor = start_ready(steps, **policy(decoder=role))
             auditor.send_signal(signal.SIGSTOP)
             os.waitpid(auditor.pid, os.WUNTRACED)
             Path("gate").write_text("")
@@ -125,8 +124,8 @@ class Roles(unittest.TestCase):
     def test_crowd_of_decoders(self):
         crowd = " ".join([fork_decoder("sleep 30000")] * 300)
         steps = f"name sup {crowd} {sleep(1)} say-ready wait"
-        auditor = start(steps, **policy(decoder={**DECODER, "min_seen": 301, "max_running": 298}))
-        self.assertEqual(auditor.stderr.readline(), b"ready\n")
+        decoder = {**DECODER, "min_seen": 301, "max_running": 298}
+        auditor = start_ready(steps, **policy(decoder=decoder))
         auditor.terminate()
         report = finish(auditor, "failed")
         over = [(True, "running", "is over the limit of 298 for role decoder")]

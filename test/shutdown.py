@@ -1,17 +1,87 @@
 #!/usr/bin/env python3
-"""Ends audits of real services, whose workers need time to save their state."""
+"""Ends audits of real services, by a time limit or a signal, to see how their processes stop."""
+import os
+import signal
 import time
 import unittest
 from pathlib import Path
 
-from auditing import ANYTHING, audit, build_subject
+from auditing import ANYTHING, audit, build_subject, finish, start_ready
 
 ROLES = {"any": {"name": "*", "running": ANYTHING}}
+ENDING_SIGNALS = [signal.Signals[f"SIG{name}"] for name in "INT TERM HUP QUIT USR1 USR2".split()]
 
 TWO_WORKERS = "fork [ save-at-term state-a 1000 ] fork [ setsid save-at-term state-b 1000 ]"
 
 
-class Shutdown(unittest.TestCase):
+def assert_nothing_left(report):
+    for process in report["processes"]:
+        assert not Path(f"/proc/{process['pid']}").exists(), process
+
+
+class Endings(unittest.TestCase):
+    def test_time_limit_stops_the_whole_service(self):
+        steps = "harden fork [ setsid ignore-term sleep 30000 ] sleep 30000"
+        report = audit("passed", steps, options=["--duration", "900ms"])
+        self.assertEqual(len(report["processes"]), 2)
+        assert_nothing_left(report)
+
+    def test_daemon_that_keeps_forking_is_reported_on_and_stopped(self):
+        steps = "fork [ setsid relay 15 say-ready ] sleep 30000"
+        report = audit("failed", steps, options=["--duration", "2s"])
+        first = max(report["processes"], key=lambda process: process["samples"])
+        self.assertEqual(first["verdict"], "failed")
+
+    def test_earlier_child_of_the_auditor_is_left_alone(self):
+        wrapper = ["sh", "-c", 'sleep 20 >/dev/null 2>&1 & echo $! >bystander; exec "$@"', "sh"]
+        report = audit("passed", "harden sleep 600", wrapper=wrapper)
+        pid = int(Path("bystander").read_text())
+        self.assertIn("(sleep) S", Path(f"/proc/{pid}/stat").read_text())
+        os.kill(pid, signal.SIGKILL)
+        self.assertEqual(len(report["processes"]), 1)
+
+    def test_interrupt_still_reports(self):
+        for number in ENDING_SIGNALS:
+            with self.subTest(number.name):
+                auditor = start_ready("harden report-term say-ready sleep 30000")
+                auditor.send_signal(number)
+                self.assertEqual(auditor.stderr.readline(), b"stopped\n")
+                report = finish(auditor, "passed")
+                self.assertEqual(report["ending"], "The audit was interrupted.")
+                assert_nothing_left(report)
+
+    def test_interrupt_stops_a_daemon(self):
+        steps = "harden fork [ setsid sleep 600 say-ready sleep 30000 ] sleep 30000"
+        for number in ENDING_SIGNALS:
+            with self.subTest(number.name):
+                auditor = start_ready(steps)
+                auditor.send_signal(number)
+                report = finish(auditor, "passed")
+                self.assertEqual(report["ending"], "The audit was interrupted.")
+                stages = [process["stage"] for process in report["processes"]]
+                self.assertEqual(stages, ["running", "running"])
+                assert_nothing_left(report)
+
+    def test_more_signals_do_not_cut_the_shutdown_short(self):
+        daemon = "fork [ setsid ignore-term sleep 600 say-ready sleep 30000 ]"
+        auditor = start_ready(f"report-term {daemon} sleep 30000")
+        auditor.send_signal(signal.SIGQUIT)
+        self.assertEqual(auditor.stderr.readline(), b"stopped\n")
+        for number in ENDING_SIGNALS:
+            auditor.send_signal(number)
+        assert_nothing_left(finish(auditor, "failed"))
+
+    def test_repeated_signal_costs_neither_the_report_nor_the_exit_code(self):
+        for number in signal.SIGQUIT, signal.SIGUSR1, signal.SIGUSR2:
+            with self.subTest(number.name):
+                auditor = start_ready("harden say-ready sleep 30000")
+                while auditor.poll() is None:
+                    auditor.send_signal(number)
+                    time.sleep(0.0001)
+                assert_nothing_left(finish(auditor, "passed"))
+
+
+class TimeToExit(unittest.TestCase):
     def end_audit(self, steps, files, **settings):
         """Checks that this many files are whole, and returns how many seconds the auditor took."""
         for path in Path().glob("state*"):
@@ -21,8 +91,7 @@ class Shutdown(unittest.TestCase):
         seconds = time.monotonic() - began
         states = [path.read_text() for path in Path().glob("state*")]
         self.assertEqual(states, ["begin\nend\n"] * files)
-        for process in report["processes"]:
-            self.assertFalse(Path(f"/proc/{process['pid']}").exists())
+        assert_nothing_left(report)
         return seconds
 
     def test_worker_behind_a_shell(self):
@@ -61,5 +130,6 @@ class Shutdown(unittest.TestCase):
         self.end_audit(f"fork [ {steps}{ends} ] wait", 100)
 
 
+signal.signal(signal.SIGHUP, signal.SIG_DFL)  # In case this script runs under nohup.
 build_subject()
 unittest.main()
