@@ -65,3 +65,25 @@ test "a mistake in a role's fields is refused, and named" with scenarios {
     expect outcome.stderr.contains("can't use the policy") and outcome.stderr.contains(named)
   })
 }
+
+test "a name that's too long, a misplaced star or a coverage over 100% is refused" with scenarios {
+  (text, named) = each(
+    (
+      `{"grace_ms": 200, "roles": {"decoder": {"name": "a-very-long-name", "running": {}}}}`,
+      "15 bytes",
+    ),
+    (
+      `{"grace_ms": 200, "roles": {"decoder": {"program": "/srv/*/decoder", "running": {}}}}`,
+      "at its end",
+    ),
+    (
+      `{"grace_ms": 200, "min_coverage_percent": 101, "roles": {"decoder": {"name": "dec", "running": {}}}}`,
+      "min_coverage_percent",
+    ),
+  )
+  scenarios.run(main, autostart: false, files: [("policy.json", text)], () => {
+    outcome = run_command("--policy policy.json /bin/true")
+    expect (outcome.exit_code, outcome.stdout) == (2, "")
+    expect outcome.stderr.contains("can't use the policy") and outcome.stderr.contains(named)
+  })
+}

@@ -93,9 +93,9 @@ def audit(verdict, steps, **settings):
     return finish(start(steps, **settings), verdict)
 
 
-def assert_launch_fails(policy, program, options=(), wrapper=()):
+def assert_launch_fails(policy, program, options=(), arguments=(), wrapper=()):
     """Checks that the auditor accepts the policy, blames the program, and prints no report."""
-    command = [*wrapper, *auditor_command(policy), *options, program]
+    command = [*wrapper, *auditor_command(policy), *options, program, *arguments]
     outcome = subprocess.run(command, capture_output=True, text=True, timeout=50)
     assert (outcome.returncode, outcome.stdout) == (2, ""), outcome
     assert program in outcome.stderr, outcome

@@ -34,6 +34,20 @@ class Forks(unittest.TestCase):
         (child,) = children("passed", indexer(50))
         self.assertEqual((child["roles"], child["grace_ms"]), (["indexer"], 1500))
 
+    def test_new_childs_violation_stands_after_its_exec(self):
+        roles = {
+            "supervisor": role("subject", {**ANYTHING, "open_files": []}, grace_ms=0),
+            "indexer": role("indexer", ANYTHING, grace_ms=1500),
+        }
+        steps = "fork [ open /etc/passwd sleep 60 exec ./indexer sleep 400 ] wait"
+        supervisor, child = audit("failed", steps, grace_ms=0, roles=roles)["processes"]
+        self.assertEqual((supervisor["verdict"], child["verdict"]), ("passed", "failed"))
+        self.assertEqual((child["roles"], child["grace_ms"]), (["indexer"], 1500))
+        (found,) = child["findings"]
+        self.assertEqual((found["is_violation"], found["stage"]), (True, "running"))
+        self.assertEqual(found["problem"], 'has "/etc/passwd" open')
+        self.assertLess(found["last_seen_ms"] - child["first_seen_ms"], 100)
+
     def test_child_that_execs_late(self):
         (child,) = children("failed", indexer(300))
         self.assertEqual((child["roles"], child["grace_ms"]), (["supervisor", "indexer"], 0))

@@ -4,7 +4,9 @@ import os
 import unittest
 from pathlib import Path
 
-from auditing import ANYTHING, HARDENED, assert_launch_fails, build_subject, finish, start_ready
+from auditing import (
+    ANYTHING, HARDENED, assert_launch_fails, audit, build_subject, finish, start_ready,
+)
 
 
 def policy(grace_ms, **roles):
@@ -27,6 +29,11 @@ class Launches(unittest.TestCase):
         auditor.terminate()
         finish(auditor, "passed")
         self.assertEqual((session, standard_input), (int(pid), "/dev/null"))
+
+    def test_service_gets_no_descriptor_above_standard_error(self):
+        no_files = {"any": {"name": "*", "running": {**ANYTHING, "open_files": []}}}
+        with_descriptor = ["sh", "-c", 'exec "$@" 3</etc/passwd', "sh"]
+        audit("passed", "sleep 300", wrapper=with_descriptor, grace_ms=0, roles=no_files)
 
 
 class FailedLaunches(unittest.TestCase):
@@ -58,6 +65,10 @@ class FailedLaunches(unittest.TestCase):
             decoder={"program": "/srv/dec", **single},
         )
         assert_launch_fails(accepted, "./no-such-service", ["--duration", "500ms"])
+
+    def test_option_after_the_program_is_the_services_own(self):
+        accepted = policy(200, decoder={"name": "a-very-long-nam*"})
+        assert_launch_fails(accepted, "./no-such-service", arguments=["--duration", "0s"])
 
     def test_path_that_is_not_a_program(self):
         for path in "bin/decoder (deleted)", "helpers/decoder", "dec":

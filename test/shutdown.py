@@ -62,6 +62,14 @@ class Endings(unittest.TestCase):
                 self.assertEqual(stages, ["running", "running"])
                 assert_nothing_left(report)
 
+    def test_service_can_end_its_own_audit(self):
+        no_files = {"any": {"name": "*", "running": {**ANYTHING, "open_files": []}}}
+        steps = "sleep 300 signal-parent sleep 600 open /etc/passwd sleep 30000"
+        report = audit("passed", steps, options=["--duration", "30s"], grace_ms=0, roles=no_files)
+        self.assertEqual(report["ending"], "The audit was interrupted.")
+        self.assertTrue(300 <= report["coverage"]["run_ms"] < 900, report["coverage"])
+        assert_nothing_left(report)
+
     def test_more_signals_do_not_cut_the_shutdown_short(self):
         daemon = "fork [ setsid ignore-term sleep 600 say-ready sleep 30000 ]"
         auditor = start_ready(f"report-term {daemon} sleep 30000")
@@ -112,6 +120,15 @@ class TimeToExit(unittest.TestCase):
         save = "echo begin >state; sleep 0.05 && echo end >>state; exit"
         Path("worker").write_text(f"trap '{save}' TERM; sleep 30 & wait")
         self.end_audit("", 1, launch=["sh", "-c", "sh worker; true"])
+
+    def test_helper_is_left_alone_unless_it_is_orphaned(self):
+        # The helper is born too late to be in the report. But it has the auditor's standard error,
+        # so if it were left running, the audit would seem to last for its ten seconds.
+        for trap, least, most in ("sleep 10", 2.5, 4), ("sleep 10 & sleep 0.1; exit", 0.6, 2):
+            with self.subTest(trap):
+                shell = ["sh", "-c", f"trap '{trap}' TERM; sleep 30 & wait"]
+                seconds = self.end_audit("", 0, launch=shell, grace_ms=0)
+                self.assertTrue(least <= seconds < most, seconds)
 
     def test_worker_that_is_stopped(self):
         Path("worker").write_text("trap 'echo begin >state; echo end >>state' TERM; kill -STOP $$")

@@ -151,6 +151,7 @@ static void *run(void *steps) {
     else if (!strcmp(*step, "ignore-term")) signal(SIGTERM, SIG_IGN);
     else if (!strcmp(*step, "report-term")) signal(SIGTERM, say_stopped);
     else if (!strcmp(*step, "save-at-term")) save_at_term(step[1], atoi(step[2]));
+    else if (!strcmp(*step, "signal-parent")) CHECK(kill(getppid(), SIGUSR1));
     else if (!strcmp(*step, "stop")) raise(SIGSTOP);
     else if (!strcmp(*step, "setsid")) CHECK(setsid());
     else if (!strcmp(*step, "wait")) CHECK(wait(NULL));
