@@ -10,6 +10,7 @@ import ./policy { Policy, Role, unrestricted }
 import ./programs { Programs }
 import ./sample { Pid, Sweep }
 import ./sampler
+import ./proc
 
 const first_pid = 10
 const auditor_pid = 4242
@@ -91,7 +92,7 @@ fn Kernel.show(self, pid: Pid) {
 fn Kernel.fork(edit self, parent: Pid) -> Pid {
   pid = @next_pid
   @next_pid += 1
-  born = sampler.now()
+  born = proc.now()
   model = copy (@tasks.get(parent) else Task { parent, born })
   @tasks[pid] = Task { ..model, parent, born, has_yet_to_exec: true }
   @show(pid)
@@ -142,12 +143,12 @@ data Auditor { first: Launch, audit: Audit, programs: Programs = Programs() }
 fn Auditor.new(kernel: Kernel, roles: [(Text, Role)]) -> Auditor {
   Auditor {
     first: Launch(first_pid, kernel.tasks[first_pid].exec_path, []),
-    audit: Audit.new(Policy { grace: 200ms, roles: Map.of_pairs(roles) }, sampler.now()),
+    audit: Audit.new(Policy { grace: 200ms, roles: Map.of_pairs(roles) }, proc.now()),
   }
 }
 
 fn Auditor.sweep(edit self) -> Sweep {
-  roots = sampler.read_own_children() else panic("the kernel shows them")
+  roots = proc.read_own_children() else panic("the kernel shows them")
   found = sampler.sweep(roots, @first, [], 0, @audit, edit @programs)
   @audit.add_sweep(found)
   found
@@ -247,7 +248,7 @@ fn work(shifts: [Shift]) -> List<Crew> {
       pids.push(pid)
     }
 
-    crews.push(Crew { since: sampler.now(), pids })
+    crews.push(Crew { since: proc.now(), pids })
   }
 
   crews
@@ -261,7 +262,7 @@ fn watch_workers(limit: Step) -> (Audit, List<(Duration, Duration)>) {
   ])
   var sweeps = List<(Duration, Duration)>()
   for _ in 0..8 {
-    began = sampler.now()
+    began = proc.now()
     sweeps.push((began, auditor.sweep().ended))
   }
 

@@ -11,6 +11,7 @@ import ./programs { Programs }
 import ./report { Report }
 import ./sampler
 import ./service { Service }
+import ./proc
 
 type Period = Duration where it > 0s, "has to be more than zero"
 
@@ -71,10 +72,10 @@ fn audit_and_print(options: Options, promised: Policy) -> u8 {
 }
 
 fn run(options: Options, promised: Policy, signals: sockets.SignalQueue) -> Report {
-  own = sampler.read_own_status()
+  own = proc.read_own_status()
   inherited_filters = own.filters else fail error.other("can't read its own state in /proc")
   launched = Clock.now()
-  var audit = Audit.new(promised, sampler.now())
+  var audit = Audit.new(promised, proc.now())
   var running = service.launch(options.program.setting(), options.arguments.texts())
   ending = watch(edit running, edit audit, inherited_filters, options, signals) catch e {
     running.stop()
@@ -103,7 +104,7 @@ fn watch(
 
   var programs = Programs(), is_interrupted = false
   loop {
-    var next_sweep = sampler.now() + options.interval
+    var next_sweep = proc.now() + options.interval
     roots = running.roots()
     first = running.first()
     audit.add_sweep(
@@ -123,7 +124,7 @@ fn watch(
       next_sweep = min(next_sweep, audit.launched + limit)
     }
 
-    is_interrupted = signals.next(max(next_sweep - sampler.now(), 0s)) is not none
+    is_interrupted = signals.next(max(next_sweep - proc.now(), 0s)) is not none
   }
 }
 

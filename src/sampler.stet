@@ -10,6 +10,7 @@ import ./proc_text { Stat }
 import ./programs { Programs }
 import ./sample { Image, Origin, Pid, ProcessId, Sample, Sweep, Thread }
 import ./status { Status }
+import ./proc
 
 // A process that has been listed, and is yet to be sampled.
 data Child { pid: Pid, origin: Origin, launch: Launch? = none }
@@ -38,45 +39,6 @@ type Outcome = sampled(Sample) | hidden | left
 // How often to try reading a process that keeps changing, before it counts as unreadable.
 const attempts = 3
 
-// Uses the clock that the kernel gives a process's time of birth by.
-pub fn now() -> Duration { Process.read_clock(:since_boot) / 1000 * 1us }
-
-// Shows the filters and other restrictions that the service gets from the auditor.
-pub fn read_own_status() -> Status {
-  pid = Process.pid()
-  read_status(pid, pid)
-}
-
-// Includes those that have exited, until they're reaped.
-pub fn read_own_children() -> List<Pid>? {
-  pid = Process.pid()
-  ids = list_threads(pid) catch _ { return none }
-  var children = List<Pid>()
-  for id in ids { children.append(try read_children(pid, id)) }
-  children
-}
-
-// Returns none if /proc won't show the process.
-pub fn read_birth(pid: Pid) -> Duration? { read_stat(pid, pid)?.born }
-
-// Lists parents before their children. These get signals, so it leaves out any that it can't tell
-// from a stranger with a reused ID.
-pub fn descendants_of(ancestor: ProcessId) -> List<ProcessId> {
-  var waiting: List<ProcessId> = [ancestor], found = List<ProcessId>()
-  while waiting.pop() is some(parent) {
-    children = find_children(parent.pid).filter_map(pid => {
-      stat = try read_stat(pid, pid)
-      if stat.parent == parent.pid { ProcessId { pid, born: stat.born } } else { none }
-    })
-
-    if children.is_empty() or read_birth(parent.pid) != parent.born { continue }
-    waiting.extend(children)
-    found.extend(children)
-  }
-
-  found
-}
-
 // Samples these processes and all their descendants. `first` is the one that was launched, until
 // it's reaped. `bystanders` are the children of the auditor that aren't part of the service.
 // `audit` says whether a disturbed look has to be kept.
@@ -94,8 +56,9 @@ pub fn sweep(
   // An exiting process's children move up the tree, to a parent that has already been read. So
   // list those again, from the bottom up.
   for _ in 1..attempts {
-    listed = parents.reversed().flat_map(parent => children_of(parent, find_children(parent.pid)))
-      + own_children(find_children(Process.pid()), first)
+    listed = parents.reversed()
+        .flat_map(parent => children_of(parent, proc.find_children(parent.pid)))
+      + own_children(proc.find_children(Process.pid()), first)
     missed = listed.filter(child => not outcomes.has(child.pid) and not bystanders.has(child.pid))
     if missed.is_empty() { break }
     parents += sample_trees(missed, inherited_filters, audit, edit outcomes)
@@ -111,28 +74,16 @@ pub fn sweep(
   }
 
   if audit.policy.roles.any((_, role) => role.max_running is not none) { call_roll(edit samples) }
-  Sweep { samples, hidden, ended: now() }
+  Sweep { samples, hidden, ended: proc.now() }
 }
 
 // A sweep takes time, so it can sample both a process and the one that replaces it. But all that
 // are still running now were running together when this began.
 fn call_roll(edit samples: List<Sample>) {
-  began = now()
+  began = proc.now()
   for edit sample in samples {
-    if is_still_running(sample.id) { sample.known_until = began }
+    if proc.is_still_running(sample.id) { sample.known_until = began }
   }
-}
-
-// It's true if there's no telling, unless the process is gone.
-fn is_still_running(process: ProcessId) -> Bool {
-  pid = process.pid
-  if read_stat(pid, pid) is some(stat) {
-    if stat.born != process.born { return false }
-    if not stat.is_exiting { return true }
-  }
-
-  ids = list_threads(pid) catch _ { return Process.is_alive(pid) }
-  ids.any(id => not has_left(pid, id))
 }
 
 fn own_children(pids: [Pid], first: Launch?) -> List<Child> {
@@ -164,12 +115,6 @@ fn sample_trees(
   }
 
   parents
-}
-
-// Leaves out what can't be read, which the process's sample has already raised as a doubt.
-fn find_children(pid: Pid) -> List<Pid> {
-  ids = list_threads(pid) catch _ { return [] }
-  ids.flat_map(id => read_children(pid, id) else [])
 }
 
 // A look that overlaps an exec can mix two programs, or find neither, so it's taken again. The last
@@ -210,7 +155,7 @@ fn is_steady(sample: Sample, opening: Opening) -> Bool {
   pid = sample.id.pid
   is_whole(sample)
     and sample.program == opening.program
-    and read_stat(pid, pid) is some(stat)
+    and proc.read_stat(pid, pid) is some(stat)
     and stat.name == sample.name
     and stat.has_yet_to_exec == sample.has_yet_to_exec
     and (stat.layout is none or stat.layout == opening.stat.layout)
@@ -218,7 +163,7 @@ fn is_steady(sample: Sample, opening: Opening) -> Bool {
 
 fn is_damning(sample: Sample, audit: Audit) -> Bool {
   pid = sample.id.pid
-  audit.is_damning(sample, may_have_execed: read_stat(pid, pid)?.has_yet_to_exec != true)
+  audit.is_damning(sample, may_have_execed: proc.read_stat(pid, pid)?.has_yet_to_exec != true)
 }
 
 // The name is from the start of the look, so it goes with the program from then.
@@ -230,8 +175,8 @@ fn open_look(listed: Child) -> Opening? {
   pid = listed.pid
 
   // The time comes first, so that what was read during startup is never judged as if it were later.
-  taken = now()
-  stat = try read_stat(pid, pid)
+  taken = proc.now()
+  stat = try proc.read_stat(pid, pid)
   (image, program) = find_program(pid, stat)
   launch_name = find_launch_name(listed, stat)
   Opening { id: ProcessId { pid, born: stat.born }, taken, stat, image, program, launch_name }
@@ -239,20 +184,20 @@ fn open_look(listed: Child) -> Opening? {
 
 fn find_launch_name(listed: Child, stat: Stat) -> Text? {
   launch = try listed.launch
-  command_line = read_file(listed.pid, listed.pid, "cmdline") else return launch.name
+  command_line = proc.read_file(listed.pid, listed.pid, "cmdline") else return launch.name
   if launch.has_execed(command_line, stat.command_line_size) { none } else { launch.name }
 }
 
 // The image is read before the path, so that an exec can't leave a new image with the old path.
 fn find_program(pid: Pid, stat: Stat) -> (Image?, Text?) {
-  image = read_image(pid, pid, stat)
-  if read_program(pid, pid) is some(program) { return (image, program) }
+  image = proc.read_image(pid, pid, stat)
+  if proc.read_program(pid, pid) is some(program) { return (image, program) }
 
   // The main thread shows no program once it has exited, though the others may run on.
-  ids = list_threads(pid) catch _ { return (none, none) }
+  ids = proc.list_threads(pid) catch _ { return (none, none) }
   id = ids.first_where(other => other != pid) else return (none, none)
-  other_stat = read_stat(pid, id) else return (none, none)
-  (read_image(pid, id, other_stat), read_program(pid, id))
+  other_stat = proc.read_stat(pid, id) else return (none, none)
+  (proc.read_image(pid, id, other_stat), proc.read_program(pid, id))
 }
 
 fn is_whole(sample: Sample) -> Bool {
@@ -300,7 +245,7 @@ fn read_threads(process: ProcessId, edit children: List<Child>) -> (List<Thread>
   var threads = List<Thread>(), listed = Set<Pid>()
   var latest_table: Table? = none, glimpsed: List<Text>? = none
   for _ in 0..attempts {
-    current = list_threads(pid) catch e {
+    current = proc.list_threads(pid) catch e {
       if Process.is_alive(pid) { fail e }
       List<Pid>()
     }
@@ -315,12 +260,16 @@ fn read_threads(process: ProcessId, edit children: List<Child>) -> (List<Thread>
     children += children_of(process, found.flat_map(thread => thread.children else []))
 
     // A thread that has left may still have its children, or have passed them to another.
-    if found.size < ids.size { children += children_of(process, find_children(pid)) }
+    if found.size < ids.size { children += children_of(process, proc.find_children(pid)) }
     threads.append(found)
 
     for id in ids {
-      memory = Memory { program: read_program(pid, id), writable_code: read_writable_code(pid, id) }
-      if not has_left(pid, id) { return (threads, memory, true) }
+      memory = Memory {
+        program: proc.read_program(pid, id),
+        writable_code: proc.read_writable_code(pid, id),
+      }
+
+      if not proc.has_left(pid, id) { return (threads, memory, true) }
       glimpsed = memory.writable_code else glimpsed
     }
   }
@@ -330,12 +279,13 @@ fn read_threads(process: ProcessId, edit children: List<Child>) -> (List<Thread>
 
 // Returns none if the thread had already left. If it leaves partway, what was read still counts.
 fn read_thread(pid: Pid, id: Pid, edit latest_table: Table?) -> Thread? {
-  children = read_children(pid, id)  // These come first, since a thread hands them on as it exits.
-  if has_left(pid, id) { return none }
+  // These come first, since a thread hands them on as it exits.
+  children = proc.read_children(pid, id)
+  if proc.has_left(pid, id) { return none }
   (open_files, has_unread_files) = find_open_files(pid, id, edit latest_table)
-  thread = Thread { id, status: read_status(pid, id), open_files, has_unread_files, children }
+  thread = Thread { id, status: proc.read_status(pid, id), open_files, has_unread_files, children }
 
-  if was_read(thread) or not has_left(pid, id) { return thread }
+  if was_read(thread) or not proc.has_left(pid, id) { return thread }
   if thread.status == Status {} { return none }
   Thread { ..thread, has_unread_files: false, children: thread.children else [] }
 }
@@ -344,89 +294,13 @@ fn was_read(thread: Thread) -> Bool {
   thread.status != Status {} and not thread.has_unread_files and thread.children is not none
 }
 
-// It's false if there's no telling.
-fn has_left(pid: Pid, id: Pid) -> Bool {
-  if read_stat(pid, id) is some(stat) { return stat.has_left }
-
-  // A lookup that overlaps the reaping fails with ESRCH, and the next one finds the thread missing.
-  for _ in 0..attempts {
-    exists = io.exists("/proc/{pid}/task/{id}") catch _ { continue }
-    return not exists
-  }
-
-  false
-}
-
-fn list_threads(pid: Pid) -> List<Pid> {
-  io.list_names("/proc/{pid}/task").filter_map(name => proc_text.parse_pid(name))
-}
-
-fn read_file(pid: Pid, id: Pid, name: Str) -> List<u8>? {
-  io.read("/proc/{pid}/task/{id}/{name}") catch _ { return none }
-}
-
-fn read_status(pid: Pid, id: Pid) -> Status {
-  read_file(pid, id, "status").map(text => status.parse(text)) else Status {}
-}
-
-fn read_stat(pid: Pid, id: Pid) -> Stat? { proc_text.parse_stat(try read_file(pid, id, "stat")) }
-
-fn read_children(pid: Pid, id: Pid) -> List<Pid>? {
-  proc_text.parse_pids(try read_file(pid, id, "children"))
-}
-
-fn read_writable_code(pid: Pid, id: Pid) -> List<Text>? {
-  proc_text.parse_writable_code(try read_file(pid, id, "maps"))
-}
-
-fn read_program(pid: Pid, id: Pid) -> Text? {
-  Links.program(pid, id).utf8_lossy() catch _ { return none }
-}
-
-fn read_image(pid: Pid, id: Pid, stat: Stat) -> Image? {
-  layout = try stat.layout
-  file = some(Links.program_file(pid, id)) catch _ { none }
-  Image { layout, file }
-}
-
 // Threads nearly always share one table, which is too slow to read again for each of them.
 fn find_open_files(pid: Pid, id: Pid, edit latest: Table?) -> (List<Text>, Bool) {
   if latest is some(known) and Links.share_descriptors(known.thread, id) {
     return (known.files, false)
   }
 
-  (files, has_unread) = read_open_files(pid, id)
+  (files, has_unread) = proc.read_open_files(pid, id)
   if not has_unread { latest = Table { thread: id, files } }
   (files, has_unread)
-}
-
-// Leaves out /dev/null and the auditor's standard error, which the service is launched with.
-// Also says whether there may be others, which couldn't be read.
-fn read_open_files(pid: Pid, id: Pid) -> (List<Text>, Bool) {
-  standard_error = read_standard_error() else return ([], true)
-  names = io.list_names("/proc/{pid}/task/{id}/fd") catch _ { return ([], true) }
-  numbers = names.filter_map(name => name.to_int())
-  var files = Set<Text>(), has_unread = numbers.size < names.size
-  for number in numbers {
-    target = Links.descriptor(pid, id, number) catch e {
-      match e {
-        :missing => {}  // It has been closed since the listing.
-        :unreadable => has_unread = true
-      }
-
-      continue
-    }
-
-    if target != "/dev/null".bytes and target != standard_error {
-      files.add(proc_text.open_file_name(target))
-    }
-  }
-
-  if read_standard_error() == standard_error { (files.keys(), has_unread) } else { ([], true) }
-}
-
-// Its name changes when a log is rotated, or a terminal hangs up.
-fn read_standard_error() -> List<u8>? {
-  pid = Process.pid()
-  Links.descriptor(pid, pid, 2) catch _ { return none }
 }

@@ -7,6 +7,7 @@ import ./links { FileId }
 import ./policy { Policy, Role, Rules, unrestricted }
 import ./report
 import ./timelines { child_of }
+import ./proc
 
 data FakeLinks {
   targets: Map<Int, Text> = Map(),  // Otherwise, 2 leads to /log.N and the rest to /file-THREAD.
@@ -139,7 +140,7 @@ fn sweep_into(edit audit: Audit) {
 
 fn audit_under(rules: Rules) -> Audit {
   roles: Map<Text, Role> = Map.of_pairs([("helper", Role { name: "helper", running: rules })])
-  Audit.new(Policy { grace: 0s, roles }, now() - 10ms)
+  Audit.new(Policy { grace: 0s, roles }, proc.now() - 10ms)
 }
 
 // The least that a thread from `add_thread` needs.
@@ -338,7 +339,7 @@ test "a sample's time is when it began, and a sweep's is when it ended" {
   add_thread(10, 10)
   Links.meanwhile = :stall
   found = sweep_from([10])
-  expect now() - 1s < found.ended <= now()
+  expect proc.now() - 1s < found.ended <= proc.now()
   expect found.samples[0].taken <= found.ended - 1s
 }
 
@@ -363,7 +364,7 @@ test "only /dev/null and the auditor's own standard error are left out of the op
     Links.targets[number] = target
   }
 
-  inherited = read_own_status().filters else panic("the auditor's status was written above")
+  inherited = proc.read_own_status().filters else panic("the auditor's status was written above")
   sample = sweep_from([10], inherited_filters: inherited).samples[0]
   expect sample.threads[0].open_files
     == [name, "/dev/nullb0", "anon_inode:[io_uring]", "/key (deleted)"]
@@ -373,7 +374,7 @@ test "only /dev/null and the auditor's own standard error are left out of the op
 test "the auditor doesn't guess how many filters it runs under" {
   add_thread(Process.own_pid, Process.own_pid)
   io.save("/proc/{Process.own_pid}/task/{Process.own_pid}/status", "Seccomp:\t2\n")
-  expect read_own_status().filters is none
+  expect proc.read_own_status().filters is none
 }
 
 test "a descriptor that was closed doesn't hide those after it" {
@@ -424,7 +425,7 @@ test "a process fails exactly if its forbidden file was read, whatever cuts acro
     ("helper", Role { name: "helper", running: tight }),
     ("trusted", Role { name: "trusted", running: unrestricted }),
   ])
-  var audit = Audit.new(Policy { grace: 0s, roles }, now() - 10ms)
+  var audit = Audit.new(Policy { grace: 0s, roles }, proc.now() - 10ms)
   sweep_into(edit audit)
 
   io.save("/proc/10/task/10/fd/4", "")
@@ -470,7 +471,7 @@ test "a violation is blamed on the program that had it, even if it execs before 
     ("service", Role { program: "/bin/service", running: tight }),
     ("other", Role { program: "/bin/other", running: each(tight, unrestricted) }),
   ])
-  var audit = Audit.new(Policy { grace: 0s, roles }, now() - 10ms)
+  var audit = Audit.new(Policy { grace: 0s, roles }, proc.now() - 10ms)
   sweep_into(edit audit)
 
   // A look reads the program, standard error, the two descriptors, standard error and the program.
@@ -534,11 +535,12 @@ test "the first process has its launch name, unless its command line shows an ex
 test "a process outlasts a sweep if any of its threads does, even partway through an exec" {
   add_thread(10, 10, is_zombie: true)
   process = ProcessId { pid: 10, born: 0s }
-  expect not is_still_running(process)
+  expect not proc.is_still_running(process)
   add_thread(10, 11)
-  expect is_still_running(process) and not is_still_running(ProcessId { pid: 10, born: 10ms })
+  expect proc.is_still_running(process)
+    and not proc.is_still_running(ProcessId { pid: 10, born: 10ms })
 
   Fs.write_file("/proc/20/task/20/stat", "20 (in-exec) R 1{" 0".repeat(50)}")
-  expect has_left(20, 20) and is_still_running(ProcessId { pid: 20, born: 0s })
-  expect not is_still_running(ProcessId { pid: 30, born: 0s })
+  expect proc.has_left(20, 20) and proc.is_still_running(ProcessId { pid: 20, born: 0s })
+  expect not proc.is_still_running(ProcessId { pid: 30, born: 0s })
 }

@@ -6,7 +6,7 @@ import unix { ProcessControl, SignalKind }
 import ./first_process { Launch }
 import ./proc_text { tick }
 import ./sample { Pid, ProcessId }
-import ./sampler
+import ./proc
 
 // How long processes get between SIGTERM and SIGKILL.
 const time_to_exit = 2s
@@ -75,7 +75,7 @@ fn list_roots(edit bystanders: List<Pid>) -> List<Pid> {
 // A stall, or one of the auditor's threads exiting, can fail a read. That mustn't cost the report.
 fn list_children() -> List<Pid> {
   for _ in 0..listing_attempts {
-    if sampler.read_own_children() is some(children) { return children }
+    if proc.read_own_children() is some(children) { return children }
   }
 
   fail error.other("can't list its own children in /proc")
@@ -95,8 +95,8 @@ pub fn Service.stop(take self) {
 // A process that's missed as it moves to a new parent is found in a later round.
 fn Service.stop_each(edit self) {
   // Births are rounded down to a tick, so it takes a new tick to tell who came later.
-  began = sampler.now().round_down(tick) + tick
-  _ = tasks.sleep(max(began - sampler.now(), 0s))
+  began = proc.now().round_down(tick) + tick
+  _ = tasks.sleep(max(began - proc.now(), 0s))
 
   var shutdown = Shutdown { began, last_deadline: began + time_to_exit }
   for _ in 0..stopping_rounds {
@@ -105,7 +105,7 @@ fn Service.stop_each(edit self) {
     // The newest comes first, and before its children are listed, as it may be about to hand over
     // to one of them. An older one's are listed first, since they move when it exits.
     for pid in roots.reversed() {
-      root = Target { pid, born: sampler.read_birth(pid), is_own_child: true }
+      root = Target { pid, born: read_birth(pid), is_own_child: true }
       if shutdown.is_late(root) {
         shutdown.press(root)
         for target in root.descendants() { shutdown.press(target) }
@@ -130,17 +130,17 @@ fn Shutdown.press(edit self, target: Target) {
     // If it can't be reached yet, it's tried again, at the latest as the auditor's own child.
     if not target.signal(:term) and not target.is_own_child { return }
     _ = target.signal(:cont)  // A stopped process can't act on it.
-    @deadlines[target.pid] = sampler.now() + time_to_exit
+    @deadlines[target.pid] = proc.now() + time_to_exit
     if not is_late { @last_deadline = @deadlines[target.pid] }
   }
 
   deadline = if is_late { @last_deadline } else { @deadlines[target.pid] }
-  if sampler.now() >= deadline { _ = target.signal(:kill) }
+  if proc.now() >= deadline { _ = target.signal(:kill) }
 }
 
 fn Target.descendants(self) -> List<Target> {
   born = @born else return []
-  sampler.descendants_of(ProcessId { pid: @pid, born })
+  descendants_of(ProcessId { pid: @pid, born })
     .map(id => Target { pid: id.pid, born: id.born, is_own_child: false })
 }
 
@@ -151,3 +151,24 @@ fn Target.signal(self, kind: SignalKind) -> Bool {
   if @is_own_child { return ProcessControl.signal(@pid, kind) is :done }
   @born is some(born) and ProcessControl.signal_exact(@pid, born / tick, kind) is :done
 }
+
+// Lists parents before their children. These get signals, so it leaves out any that it can't tell
+// from a stranger with a reused ID.
+fn descendants_of(ancestor: ProcessId) -> List<ProcessId> {
+  var waiting: List<ProcessId> = [ancestor], found = List<ProcessId>()
+  while waiting.pop() is some(parent) {
+    children = proc.find_children(parent.pid).filter_map(pid => {
+      stat = try proc.read_stat(pid, pid)
+      if stat.parent == parent.pid { ProcessId { pid, born: stat.born } } else { none }
+    })
+
+    if children.is_empty() or read_birth(parent.pid) != parent.born { continue }
+    waiting.extend(children)
+    found.extend(children)
+  }
+
+  found
+}
+
+// Returns none if /proc won't show the process.
+fn read_birth(pid: Pid) -> Duration? { proc.read_stat(pid, pid)?.born }

@@ -3,6 +3,7 @@ import sim
 import system { FakeDisk, FakeLog }
 import unix { FakeProcess, Process, SignalKind, first_child_pid }
 import ./examples { StatFields }
+import ./proc
 
 with Exec, Scripts = FakeExec.new(),
   Log = FakeLog.new(),
@@ -101,9 +102,9 @@ test "the first process's group is asked, and has its time, even if /proc can't 
   Exec.register("server", Script { steps: [:sleep(1h)], ignores_signals: true })
   :started(child) = exec.start(exec.any_program("server", []), exec.Start { group: :new_session })
     else panic("it's registered")
-  began = sampler.now()
+  began = proc.now()
   Service { launch: Launch(first_child_pid, "server", []), child, bystanders: [] }.stop()
-  expect Exec.signals.first() == :term and sampler.now() >= began + 2s and Log.lines.size == 1
+  expect Exec.signals.first() == :term and proc.now() >= began + 2s and Log.lines.size == 1
 }
 
 test "a process that reuses the ID of a listed child or its parent isn't signaled" {
@@ -115,7 +116,7 @@ test "a process that reuses the ID of a listed child or its parent isn't signale
   if each(true, false) {
     Fs.write_file("/proc/78/task/78/stat", StatFields { id: 78, parent: 5 }.line())
   } else {
-    expect sampler.descendants_of(ProcessId { pid: 77, born: 10ms }) == []
+    expect descendants_of(ProcessId { pid: 77, born: 10ms }) == []
     Process.start_times[78] = 1
   }
 
@@ -177,7 +178,7 @@ fn play(at_end: [Member], ended: Duration) -> Duration {
   var members = copy at_end, delivered = 0
   while members.any(member => member.exited is none) {
     _ = tasks.sleep(5ms)
-    now = sampler.now()
+    now = proc.now()
     expect now < ended + 2100ms
     before = copy members
     for (pid, signal) in signals_sent()[delivered..] {
@@ -213,7 +214,7 @@ fn play(at_end: [Member], ended: Duration) -> Duration {
     if members != before { show_in_proc(members) }
   }
 
-  sampler.now()
+  proc.now()
 }
 
 test "each process of any tree is asked at once, and has two seconds, and none is left" (
@@ -233,11 +234,11 @@ test "each process of any tree is asked at once, and has two seconds, and none i
 
   show_in_proc(members)
   _ = tasks.sleep(each(1s, 1001ms))
-  ended = sampler.now()
+  ended = proc.now()
   (returned, last_exit) = tasks.all(
     () => {
       (running.take() else panic("it's stopped once")).stop()
-      sampler.now()
+      proc.now()
     },
     () => play(members, ended),
   )
