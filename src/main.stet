@@ -7,11 +7,11 @@ import tasks
 import ./audit { Audit }
 import ./history { Verdict }
 import ./policy { Policy }
-import ./programs { Programs }
-import ./report { Report }
-import ./sampler
-import ./service { Service }
 import ./proc
+import ./report { Report }
+import ./sampler { Sampler }
+import ./service { Service }
+import ./tree { Roots }
 
 type Period = Duration where it > 0s, "has to be more than zero"
 
@@ -77,7 +77,8 @@ fn run(options: Options, promised: Policy, signals: sockets.SignalQueue) -> Repo
   launched = Clock.now()
   var audit = Audit.new(promised, proc.now())
   var running = service.launch(options.program.setting(), options.arguments.texts())
-  ending = watch(edit running, edit audit, inherited_filters, options, signals) catch e {
+  var sampler = Sampler(inherited_filters)
+  ending = watch(edit running, edit audit, edit sampler, options, signals) catch e {
     running.stop()
     fail e
   }
@@ -91,33 +92,24 @@ fn run(options: Options, promised: Policy, signals: sockets.SignalQueue) -> Repo
 fn watch(
   edit running: Service,
   edit audit: Audit,
-  inherited_filters: u32,
+  edit sampler: Sampler,
   options: Options,
   signals: sockets.SignalQueue,
 ) -> Ending {
   // Every sweep is judged, just as it was taken.
   claim before Audit.add_sweep(_, judged) {
-    last sampler.sweep returned taken and identical(taken, judged)
+    last Sampler.sweep returned taken and identical(taken, judged)
   }
 
-  claim Audit.add_sweep.calls.size == sampler.sweep.calls.size
+  claim Audit.add_sweep.calls.size == Sampler.sweep.calls.size
 
-  var programs = Programs(), is_interrupted = false
+  var is_interrupted = false
   loop {
     var next_sweep = proc.now() + options.interval
-    roots = running.roots()
-    first = running.first()
-    audit.add_sweep(
-      sampler.sweep(
-        roots else [],
-        first,
-        running.bystanders,
-        inherited_filters,
-        audit,
-        edit programs,
-      )
-    )
-    if roots is none { return :service_exited }
+    pids = running.roots()
+    roots = Roots { pids: pids else [], first: running.first(), bystanders: running.bystanders }
+    audit.add_sweep(sampler.sweep(roots, audit))
+    if pids is none { return :service_exited }
     if is_interrupted { return :interrupted }
     if options.duration is some(limit) {
       if audit.coverage.length >= limit { return :time_limit }

@@ -11,9 +11,7 @@ import ./programs { Programs }
 import ./sample { Image, Origin, Pid, ProcessId, Sample, Sweep, Thread }
 import ./status { Status }
 import ./proc
-
-// A process that has been listed, and is yet to be sampled.
-data Child { pid: Pid, origin: Origin, launch: Launch? = none }
+import ./tree { Child, Roots, children_of, list_children }
 
 // How a process was when a look at it began.
 data Opening {
@@ -39,39 +37,24 @@ type Outcome = sampled(Sample) | hidden | left
 // How often to try reading a process that keeps changing, before it counts as unreadable.
 const attempts = 3
 
-// Samples these processes and all their descendants. `first` is the one that was launched, until
-// it's reaped. `bystanders` are the children of the auditor that aren't part of the service.
-// `audit` says whether a disturbed look has to be kept.
-pub fn sweep(
-  roots: [Pid],
-  first: Launch?,
-  bystanders: [Pid],
-  inherited_filters: u32,
-  audit: Audit,
-  edit programs: Programs,
-) -> Sweep {
-  var outcomes = Map<Pid, Outcome>()
-  var parents = sample_trees(own_children(roots, first), inherited_filters, audit, edit outcomes)
+pub type Sampler { inherited_filters: u32, programs: Programs = Programs() }
 
-  // An exiting process's children move up the tree, to a parent that has already been read. So
-  // list those again, from the bottom up.
-  for _ in 1..attempts {
-    listed = parents.reversed()
-        .flat_map(parent => children_of(parent, proc.find_children(parent.pid)))
-      + own_children(proc.find_children(Process.pid()), first)
-    missed = listed.filter(child => not outcomes.has(child.pid) and not bystanders.has(child.pid))
-    if missed.is_empty() { break }
-    parents += sample_trees(missed, inherited_filters, audit, edit outcomes)
-  }
+// `inherited_filters` is how many seccomp filters the service gets from the auditor.
+pub fn Sampler.new(inherited_filters: u32) -> Sampler { Sampler { inherited_filters } }
 
+// Samples the roots and their descendants. `audit` says whether a disturbed look has to be kept.
+pub fn Sampler.sweep(edit self, roots: Roots, audit: Audit) -> Sweep {
   var samples = List<Sample>(), hidden = List<Pid>()
-  for pid, outcome in outcomes {
-    match outcome {
-      :sampled(sample) => samples.push(programs.follow(sample))
-      :hidden => hidden.push(pid)
+  tree.walk(roots, listed => {
+    var children = List<Child>()
+    match sample_steadily(listed, @inherited_filters, audit, edit children) {
+      :sampled(sample) => samples.push(@programs.follow(sample))
+      :hidden => hidden.push(listed.pid)
       :left => {}
     }
-  }
+
+    children
+  })
 
   if audit.policy.roles.any((_, role) => role.max_running is not none) { call_roll(edit samples) }
   Sweep { samples, hidden, ended: proc.now() }
@@ -84,37 +67,6 @@ fn call_roll(edit samples: List<Sample>) {
   for edit sample in samples {
     if proc.is_still_running(sample.id) { sample.known_until = began }
   }
-}
-
-fn own_children(pids: [Pid], first: Launch?) -> List<Child> {
-  pids.map(pid => if first?.pid == pid {
-    Child { pid, origin: :launched, launch: first }
-  } else {
-    Child { pid, origin: :orphaned }
-  })
-}
-
-fn children_of(parent: ProcessId, pids: [Pid]) -> List<Child> {
-  pids.map(pid => Child { pid, origin: :child_of(parent) })
-}
-
-// Returns the processes that had children.
-fn sample_trees(
-  roots: [Child],
-  inherited_filters: u32,
-  audit: Audit,
-  edit outcomes: Map<Pid, Outcome>,
-) -> List<ProcessId> {
-  var waiting = copy roots, parents = List<ProcessId>()
-  while waiting.pop() is some(next) {
-    if outcomes.has(next.pid) { continue }
-    var children = List<Child>()
-    outcomes[next.pid] = sample_steadily(next, inherited_filters, audit, edit children)
-    if children.first()?.origin is some(:child_of(parent)) { parents.push(parent) }
-    waiting.append(children)
-  }
-
-  parents
 }
 
 // A look that overlaps an exec can mix two programs, or find neither, so it's taken again. The last
@@ -260,7 +212,7 @@ fn read_threads(process: ProcessId, edit children: List<Child>) -> (List<Thread>
     children += children_of(process, found.flat_map(thread => thread.children else []))
 
     // A thread that has left may still have its children, or have passed them to another.
-    if found.size < ids.size { children += children_of(process, proc.find_children(pid)) }
+    if found.size < ids.size { children += list_children(process) }
     threads.append(found)
 
     for id in ids {

@@ -127,15 +127,15 @@ fn add_thread(pid: Pid, id: Pid, children: Str = "", is_zombie: Bool = false) {
 const launch = Launch(10, "/bin/helper", [])
 
 fn sweep_from(roots: [Pid], first: Launch? = launch, inherited_filters: u32 = 0) -> Sweep {
-  var programs = Programs()
-  sweep(roots, first, [], inherited_filters, audit_under(unrestricted), edit programs)
+  var fresh = Sampler(inherited_filters)
+  fresh.sweep(Roots { pids: roots, first, bystanders: [] }, audit_under(unrestricted))
 }
 
 fn threads_of(pid: Pid) -> List<Thread> { sweep_from([pid]).samples[0].threads }
 
 fn sweep_into(edit audit: Audit) {
-  var programs = Programs()
-  audit.add_sweep(sweep([10], launch, [], 0, audit, edit programs))
+  var fresh = Sampler(0)
+  audit.add_sweep(fresh.sweep(Roots { pids: [10], first: launch, bystanders: [] }, audit))
 }
 
 fn audit_under(rules: Rules) -> Audit {
