@@ -1,13 +1,16 @@
+import io
 import system { FakeDisk }
-import unix { FakeProcess }
+import unix { FakeProcess, Process }
 import ./audit { Audit }
 import ./examples { StatFields, confined_lines }
+import ./first_process { Launch }
 import ./history { Verdict }
-import ./links { FileId }
+import ./links { FileId, LinkError, Links }
 import ./policy { Policy, Role, Rules, unrestricted }
 import ./report
+import ./sample { Origin, ProcessId, Thread }
+import ./status { Status }
 import ./timelines { child_of }
-import ./proc
 
 data FakeLinks {
   targets: Map<Int, Text> = Map(),  // Otherwise, 2 leads to /log.N and the rest to /file-THREAD.
@@ -228,7 +231,7 @@ test "a descriptor that was closed is left out, but one that's unreadable raises
 }
 
 test "a live process that /proc won't show is hidden" {
-  for _ in 0..attempts { Process.is_alive.answer_next(true) }
+  Process.live_pids = [10]
   expect sweep_from([10]).hidden == [10]
 }
 
