@@ -49,7 +49,6 @@ pub fn sample_of(threads: [Thread], age: Duration = 1s, name: Str = "helper") ->
     name,
     launch_name: none,
     program: "/bin/service",
-    image: none,
     has_yet_to_exec: false,
     writable_code: [],
     threads,

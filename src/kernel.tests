@@ -4,7 +4,7 @@ import tasks
 import unix { FakeProcess, Process }
 import ./audit { Audit }
 import ./examples { StatFields, confined_lines }
-import ./first_process { Launch }
+import ./execs { Launch }
 import ./links { FileId, LinkError, Links }
 import ./policy { Policy, Role, unrestricted }
 import ./proc
@@ -138,18 +138,18 @@ fn launch(path: Str) -> Kernel {
   kernel
 }
 
-data Auditor { first: Launch, audit: Audit, sampler: Sampler = Sampler(0) }
+data Auditor { sampler: Sampler, audit: Audit }
 
 fn Auditor.new(kernel: Kernel, roles: [(Text, Role)]) -> Auditor {
   Auditor {
-    first: Launch(first_pid, kernel.tasks[first_pid].exec_path, []),
+    sampler: Sampler(Launch(kernel.tasks[first_pid].exec_path, []), 0),
     audit: Audit.new(Policy { grace: 200ms, roles: Map.of_pairs(roles) }, proc.now()),
   }
 }
 
 fn Auditor.sweep(edit self) -> Sweep {
   pids = proc.read_own_children() else panic("the kernel shows them")
-  found = @sampler.sweep(Roots { pids, first: @first, bystanders: [] }, @audit)
+  found = @sampler.sweep(Roots { pids, first: first_pid, bystanders: [] }, @audit)
   @audit.add_sweep(found)
   found
 }

@@ -5,6 +5,7 @@ import io
 import sockets
 import tasks
 import ./audit { Audit }
+import ./execs { Launch }
 import ./history { Verdict }
 import ./policy { Policy }
 import ./proc
@@ -76,8 +77,10 @@ fn run(options: Options, promised: Policy, signals: sockets.SignalQueue) -> Repo
   inherited_filters = own.filters else fail error.other("can't read its own state in /proc")
   launched = Clock.now()
   var audit = Audit.new(promised, proc.now())
-  var running = service.launch(options.program.setting(), options.arguments.texts())
-  var sampler = Sampler(inherited_filters)
+  program = options.program.setting()
+  arguments = options.arguments.texts()
+  var sampler = Sampler(Launch(program, arguments), inherited_filters)
+  var running = service.launch(program, arguments)
   ending = watch(edit running, edit audit, edit sampler, options, signals) catch e {
     running.stop()
     fail e

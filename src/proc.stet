@@ -5,7 +5,7 @@ import io
 import unix { Process }
 import ./links { Links }
 import ./proc_text { Stat }
-import ./sample { Image, Pid, ProcessId }
+import ./sample { CommandLine, Image, Pid, ProcessId }
 import ./status { Status }
 
 // How often to ask whether a thread exists, before there's no telling.
@@ -64,7 +64,7 @@ pub fn list_threads(pid: Pid) -> List<Pid> {
   io.list_names("/proc/{pid}/task").filter_map(name => proc_text.parse_pid(name))
 }
 
-pub fn read_file(pid: Pid, id: Pid, name: Str) -> List<u8>? {
+fn read_file(pid: Pid, id: Pid, name: Str) -> List<u8>? {
   io.read("/proc/{pid}/task/{id}/{name}") catch _ { return none }
 }
 
@@ -82,6 +82,10 @@ pub fn read_children(pid: Pid, id: Pid) -> List<Pid>? {
 
 pub fn read_writable_code(pid: Pid, id: Pid) -> List<Text>? {
   proc_text.parse_writable_code(try read_file(pid, id, "maps"))
+}
+
+pub fn read_command_line(pid: Pid, stat: Stat) -> CommandLine? {
+  CommandLine { text: try read_file(pid, pid, "cmdline"), size_at_exec: stat.command_line_size }
 }
 
 pub fn read_program(pid: Pid, id: Pid) -> Text? {

@@ -3,7 +3,6 @@ import system { FakeDisk }
 import unix { FakeProcess, Process }
 import ./audit { Audit }
 import ./examples { StatFields, confined_lines }
-import ./first_process { Launch }
 import ./history { Verdict }
 import ./links { FileId, LinkError, Links }
 import ./policy { Policy, Role, Rules, unrestricted }
@@ -127,18 +126,18 @@ fn add_thread(pid: Pid, id: Pid, children: Str = "", is_zombie: Bool = false) {
   Fs.write_file("{folder}/children", children)
 }
 
-const launch = Launch(10, "/bin/helper", [])
+const launch = Launch("/bin/helper", [])
 
-fn sweep_from(roots: [Pid], first: Launch? = launch, inherited_filters: u32 = 0) -> Sweep {
-  var fresh = Sampler(inherited_filters)
+fn sweep_from(roots: [Pid], first: Pid? = 10, inherited_filters: u32 = 0) -> Sweep {
+  var fresh = Sampler(launch, inherited_filters)
   fresh.sweep(Roots { pids: roots, first, bystanders: [] }, audit_under(unrestricted))
 }
 
 fn threads_of(pid: Pid) -> List<Thread> { sweep_from([pid]).samples[0].threads }
 
 fn sweep_into(edit audit: Audit) {
-  var fresh = Sampler(0)
-  audit.add_sweep(fresh.sweep(Roots { pids: [10], first: launch, bystanders: [] }, audit))
+  var fresh = Sampler(launch, 0)
+  audit.add_sweep(fresh.sweep(Roots { pids: [10], first: 10, bystanders: [] }, audit))
 }
 
 fn audit_under(rules: Rules) -> Audit {
@@ -509,7 +508,7 @@ test "a child's parent is the process whose thread has it, and only one process 
   add_thread(30, 30)
   add_thread(40, 40)
   add_thread(4242, 4242, "10 40 ")
-  (first, origin) = each<(Launch?, Origin)>((launch, :launched), (none, :orphaned))
+  (first, origin) = each<(Pid?, Origin)>((10, :launched), (none, :orphaned))
   expect origins(sweep_from([each(10, 40)], first))
     == [(10, origin), (20, child_of(10, 30ms)), (30, child_of(20)), (40, :orphaned)]
 }

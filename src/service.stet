@@ -3,7 +3,6 @@ import error
 import exec
 import tasks
 import unix { ProcessControl, SignalKind }
-import ./first_process { Launch }
 import ./proc_text { tick }
 import ./sample { Pid, ProcessId }
 import ./proc
@@ -19,7 +18,7 @@ const listing_attempts = 3
 
 pub type Service {
   child: exec.Child,
-  launch: Launch,
+  first_pid: Pid,
   pub readonly bystanders: List<Pid>,          // The auditor's children from before the launch.
   pub readonly exit: exec.StopResult? = none,  // How the first process ended, once it has.
 }
@@ -43,8 +42,8 @@ pub fn launch(program: Setting, arguments: [Text]) -> Service {
   options = exec.Start { output: :conn(standard_error), error: :inherit, group: :new_session }
   match exec.start(exec.any_program(program, arguments), options) {
     :started(child) => {
-      pid = Pid.of(Exec.pid(child)) else panic("it has yet to be reaped")
-      Service { child, launch: Launch(pid, program, arguments), bystanders }
+      first_pid = Pid.of(Exec.pid(child)) else panic("it has yet to be reaped")
+      Service { child, first_pid, bystanders }
     }
     :not_runnable => fail error.other("{program} isn't a program")
     :failed(cause) => fail error.other("can't start {program}: {cause}")
@@ -59,8 +58,8 @@ pub fn Service.roots(edit self) -> List<Pid>? {
 }
 
 // Returns none once the first process has been reaped, since its ID may then be reused.
-pub fn Service.first(self) -> Launch? {
-  if @exit is none and Exec.pid(@child) == @launch.pid { @launch } else { none }
+pub fn Service.first(self) -> Pid? {
+  if @exit is none and Exec.pid(@child) == @first_pid { @first_pid } else { none }
 }
 
 // Nothing is reaped during the listing, so if it's empty, there are no descendants left.

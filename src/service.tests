@@ -21,7 +21,7 @@ fn launch_daemon() -> Service {
   Process.live_pids = [5, 77, 78]
   command = exec.any_program("daemon", [])
   :started(child) = exec.start(command, exec.Start {}) else fail error.other("it didn't start")
-  Service { launch: Launch(first_child_pid, "daemon", []), child, bystanders: [5] }
+  Service { first_pid: first_child_pid, child, bystanders: [5] }
 }
 
 fn signals_sent() -> List<(Int, SignalKind)> {
@@ -37,7 +37,7 @@ test "the service has ended once only bystanders are left" {
 
 test "a process that reuses the first one's ID isn't taken for it" {
   var running = launch_daemon()
-  expect running.first()?.pid == Exec.pid(running.child)
+  expect running.first() == Exec.pid(running.child)
   _ = running.roots()
   expect running.exit is not none and running.first() is none
 }
@@ -103,7 +103,7 @@ test "the first process's group is asked, and has its time, even if /proc can't 
   :started(child) = exec.start(exec.any_program("server", []), exec.Start { group: :new_session })
     else panic("it's registered")
   began = proc.now()
-  Service { launch: Launch(first_child_pid, "server", []), child, bystanders: [] }.stop()
+  Service { first_pid: first_child_pid, child, bystanders: [] }.stop()
   expect Exec.signals.first() == :term and proc.now() >= began + 2s and Log.lines.size == 1
 }
 

@@ -1,6 +1,5 @@
 // Walks the service's tree of processes, which can change during the walk.
 import unix { Process }
-import ./first_process { Launch }
 import ./proc
 import ./sample { Origin, Pid, ProcessId }
 
@@ -10,12 +9,12 @@ const relistings = 2
 // The auditor's own children.
 pub data Roots {
   pids: [Pid],        // Those that the rest of the service descends from.
-  first: Launch?,     // The one that was launched, until it's reaped.
+  first: Pid?,        // The one that was launched, until it's reaped.
   bystanders: [Pid],  // Those that aren't part of the service.
 }
 
 // A process that has been listed, and is yet to be visited.
-pub data Child { pid: Pid, origin: Origin, launch: Launch? = none }
+pub data Child { pid: Pid, origin: Origin }
 
 type Walk { visited: Set<Pid> = Set(), parents: List<ProcessId> = [] }
 
@@ -48,12 +47,8 @@ fn Walk.descend(edit self, take tops: List<Child>, visit: fn(Child) -> List<Chil
   }
 }
 
-fn own_children(pids: [Pid], first: Launch?) -> List<Child> {
-  pids.map(pid => if first?.pid == pid {
-    Child { pid, origin: :launched, launch: first }
-  } else {
-    Child { pid, origin: :orphaned }
-  })
+fn own_children(pids: [Pid], first: Pid?) -> List<Child> {
+  pids.map(pid => Child { pid, origin: if pid == first { :launched } else { :orphaned } })
 }
 
 pub fn list_children(parent: ProcessId) -> List<Child> {
