@@ -7,7 +7,7 @@
 // - Between two looks: `has_execed_since_seen`.
 // - During a look: `may_have_execed_during_look`.
 import ./links { FileId }
-import ./policy { name_by_path }
+import ./naming { name_given_by_exec, without_deleted_mark }
 import ./proc_text { Stat }
 import ./sample { CommandLine, Image, Look, ProcessId }
 
@@ -29,7 +29,7 @@ pub type Programs {
 
 pub fn Launch.new(program: Str, arguments: [Text]) -> Launch {
   command_line_size = program.size + 1 + arguments.sum(word => word.size + 1)
-  Launch { name: name_by_path(program), command_line_size }
+  Launch { name: name_given_by_exec(program), command_line_size }
 }
 
 // The first process may exec before it's ever seen, as env does, which leaves only a new command
@@ -38,7 +38,7 @@ fn has_execed_since_launch(launch: Launch, line: CommandLine) -> Bool {
   // A script comes after its interpreter, and an option for that.
   for at, word in line.text.split(0) {
     if at == 3 { break }
-    if name_by_path(word.utf8_lossy()) == launch.name { return false }
+    if name_given_by_exec(word.utf8_lossy()) == launch.name { return false }
   }
 
   program = line.text.cut(0).0
@@ -119,6 +119,6 @@ fn Programs.inherited_path(self, look: Look, image: Image) -> Text? {
 
 // A process can still exec a file that's been removed, as /proc/self/exe.
 fn Programs.path_before_removal(self, image: Image, shown: Str) -> Text {
-  earlier: Text = shown.trim_suffix(" (deleted)")
+  earlier: Text = without_deleted_mark(shown)
   if @by_file.has((image.file, earlier)) { earlier } else { shown }
 }

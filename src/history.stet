@@ -1,6 +1,7 @@
 // Follows one process from sample to sample, and gives its verdict.
 import ./checks { Problem, is_fully_known, meets, problems }
-import ./policy { Policy, Role, Stage, name_at_exec, stage_at }
+import ./naming { name_of_file }
+import ./policy { Policy, Role, Stage, stage_at }
 import ./sample { Origin, Pid, Sample, Thread }
 
 pub type Verdict = passed | failed | inconclusive
@@ -65,7 +66,7 @@ spec fn shows_new_child(sample: Sample) -> Bool {
 // Whether its period would be over at this age, under the name of its program's file or the name
 // that it was launched by.
 spec fn first_name_has_run_out(policy: Policy, sample: Sample, age: Duration) -> Bool {
-  (sample.program is some(path) and policy.has_run_out(name_at_exec(path), sample.program, age))
+  (sample.program is some(path) and policy.has_run_out(name_of_file(path), sample.program, age))
     or (sample.launch_name is some(name) and policy.has_run_out(name, sample.program, age))
 }
 
@@ -331,7 +332,7 @@ fn first_grace(policy: Policy, sample: Sample) -> Duration {
 
   var grace = policy.grace_for(sample.name, sample.program)
   if sample.program is some(path) {
-    grace = min(grace, policy.grace_for(name_at_exec(path), sample.program))
+    grace = min(grace, policy.grace_for(name_of_file(path), sample.program))
   }
 
   if sample.launch_name is some(name) { grace = min(grace, policy.grace_for(name, sample.program)) }

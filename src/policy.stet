@@ -3,13 +3,12 @@ import error
 import json { Json }
 import time
 import ./capabilities { Capability }
+import ./naming { max_name_bytes }
 
 // Matches exactly this text, or if it ends in *, any text that starts with the rest.
 pub type Pattern = Text where is_pattern(it), "can't be empty, and can only have a * at its end"
 
-// Linux cuts a process's name to 15 bytes, so a longer pattern would never match.
-const max_name_bytes = 15
-
+// A longer pattern would never match a process's name.
 pub type NamePattern = Pattern
   where it.trim_suffix("*").size <= max_name_bytes, "can't be over 15 bytes"
 
@@ -200,15 +199,6 @@ pub fn Policy.grace_for(self, name: Str, program: Text?) -> Duration {
 }
 
 pub fn Policy.role_grace(self, role: Role) -> Duration { role.grace else @grace }
-
-// The name that an exec of this path gives a process, before it can choose another.
-pub fn name_by_path(path: Str) -> Text {
-  (whole, last_part) = path.cut_last('/')
-  (last_part else whole).bytes.first_items(max_name_bytes).utf8_lossy()
-}
-
-// The same, for a program as /proc shows it.
-pub fn name_at_exec(program: Str) -> Text { name_by_path(program.trim_suffix(" (deleted)")) }
 
 pub fn stage_at(age: Duration, grace: Duration) -> Stage {
   if age < grace { :startup } else { :running }

@@ -93,13 +93,6 @@ test "a role's period takes the same numbers as the policy's" {
   }
 }
 
-test name_at_exec {
-  "/srv/indexer"               => "indexer"
-  "/srv/indexer (deleted)"     => "indexer"
-  "/srv/a-very-long-file-name" => "a-very-long-fil"
-  "/srv/fourteen-bytesé"       => "fourteen-bytes\u{fffd}"
-}
-
 test "a role may start its own kind, and its counts needn't be within reach" {
   policy = with_roles(
     `"supervisor": {"name": "sup", "min_seen": 0, "max_running": 1,`
