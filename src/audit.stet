@@ -106,7 +106,7 @@ pub fn Audit.is_damning(self, sample: Sample, may_have_execed: Bool) -> Bool {
     return history.is_damned_by(@policy, sample, may_have_execed)
   }
 
-  History.new(sample.taken).is_damned_by(@policy, sample)
+  History.new(sample.taken).is_damned_by(@policy, sample, may_have_execed)
 }
 
 // What's wrong with a process's place among the others. Its history judges it by itself.
