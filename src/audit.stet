@@ -180,21 +180,13 @@ pub spec fn Audit.deserves_pass(self) -> Bool {
 
 pub fn Audit.verdict(self) -> Verdict {
   claim (result == :passed) == @deserves_pass()
-  claim if result == :passed { kept_limits(@policy, @sweeps) }
   claim if @processes.any((_, history) => history.verdict() == :failed) { result == :failed }
+
+  // `deserves_pass` goes by who is blamed for a limit, and by what earlier samples did to a
+  // process's roles and period. These two use neither, so they'd catch a slip in those rules.
+  claim if result == :passed { kept_limits(@policy, @sweeps) }
   claim if result == :passed {
     every sample in @samples() { obeys(@policy, sample) }
-  }
-
-  claim if result == :passed {
-    have_no_findings(@processes)
-      and not @processes.is_empty()
-      and @hidden.is_empty()
-      and every _, history in @processes { history.meets_running_rules }
-  }
-
-  claim if result == :passed {
-    @coverage.covered.micros() * 100 >= @coverage.length.micros() * @policy.min_coverage_percent
   }
 
   proof has_each_sampled(@processes, @policy, @samples())
@@ -205,6 +197,7 @@ pub fn Audit.verdict(self) -> Verdict {
     every id, _ in @processes { not @excesses.has(id) }
   }
 
+  // Any excess would belong to one of those processes. The prover needs to be shown an example.
   prove if not @excesses.is_empty() { @processes.has(@excesses.key_at(0)) }
   prove if all_passed { @excesses.is_empty() }
   saw_enough = @hidden.is_empty() and @has_enough_coverage() and @shortfalls().is_empty()
