@@ -3,7 +3,6 @@ import sim
 import system { FakeDisk, FakeLog }
 import unix { FakeProcess, Process, SignalKind, first_child_pid }
 import ./examples { StatFields }
-import ./proc
 
 with Exec, Scripts = FakeExec.new(),
   Log = FakeLog.new(),
