@@ -69,19 +69,3 @@ pub fn two_roles() -> Policy {
 
 // Is good enough for a supervisor, but not for a helper.
 pub const loose = Status { ..confined, name: "early", no_new_privs: false }
-
-// The fields of a thread's stat that the auditor reads.
-pub data StatFields {
-  id: Int,
-  name: Text = "helper",
-  parent: Int = 1,
-  flags: Int = 0,
-  ticks: Int = 0,
-  stack: Int = 0,
-  command_line_size: Int = 0,
-}
-
-pub fn StatFields.line(self) -> Text {
-  "{@id} ({@name}) S {@parent} 7 7 0 -1 {@flags} 0 0 0 0 0 0 0 0 20 0 1 0 {@ticks} 0 0 0 1 1"
-    + " {@stack}{" 0".repeat(20)} {@command_line_size} 0 {@stack + 100} 0\n"
-}

@@ -3,9 +3,9 @@ import system { FakeDisk }
 import tasks
 import unix { FakeProcess, Process }
 import ./audit { Audit }
-import ./examples { StatFields, confined_lines }
 import ./execs { Launch }
-import ./links { FileId, LinkError, Links }
+import ./fake_proc { FakeLinks, FakeThread, auditor_pid, forked_flag, show_children, show_exit }
+import ./links { Links }
 import ./policy { Policy, Role, unrestricted }
 import ./proc
 import ./sample { Pid, Sweep }
@@ -13,7 +13,6 @@ import ./sampler { Sampler }
 import ./tree { Roots }
 
 const first_pid = 10
-const auditor_pid = 4242
 
 data Task {
   parent: Pid,
@@ -32,26 +31,6 @@ data Kernel {
   execs: Int = 0,
 }
 
-// Each link is a file that holds its target.
-data FakeLinks {}
-
-FakeLinks is Links {
-  fn program(self, pid: Int, thread: Int) -> List<u8> fails LinkError {
-    copy Fs.files.get("/proc/{pid}/task/{thread}/exe") else fail LinkError.missing
-  }
-
-  fn program_file(self, pid: Int, thread: Int) -> FileId fails LinkError {
-    digits = Fs.files.get("/proc/{pid}/task/{thread}/inode") else fail LinkError.missing
-    FileId { device: 1, inode: digits.to_u64() else panic("the kernel wrote it") }
-  }
-
-  fn descriptor(self, _pid: Int, _thread: Int, _number: Int) -> List<u8> fails LinkError {
-    copy "/dev/null".bytes
-  }
-
-  fn share_descriptors(self, _thread: Int, _other: Int) -> Bool { true }
-}
-
 with Process = FakeProcess.new(),
   Fs, Disk, FileInfo, FileControl = FakeDisk.new(),
   Links = FakeLinks {}
@@ -60,32 +39,25 @@ fn Kernel.children_of(self, parent: Pid) -> List<Pid> {
   @tasks.keys().filter(pid => @tasks[pid].parent == parent)
 }
 
-fn Kernel.show_children(self, pid: Pid) {
-  children = @children_of(pid).map(child => "{child} ")
-  Fs.write_file("/proc/{pid}/task/{pid}/children", children.join(""))
-}
+fn Kernel.show_children(self, pid: Pid) { show_children(pid, pid, @children_of(pid)) }
 
 fn Kernel.show(self, pid: Pid) {
   task = @tasks[pid]
-  stat = StatFields {
+  FakeThread {
+    pid,
     id: pid,
     name: task.name,
     parent: task.parent,
-    flags: if task.has_yet_to_exec { 0x40 } else { 0 },
-    ticks: task.born / 10ms,
-    stack: 16 * task.exec_number,
-    command_line_size: task.exec_path.size + 1,
-  }
+    flags: if task.has_yet_to_exec { forked_flag } else { 0 },
+    born: task.born,
+    stack_start: 16 * task.exec_number,
+    command_line: "{task.exec_path}\0",
+    program: @files[task.file],
+    inode: task.file,
+    open_files: ["/dev/null"],
+    children: @children_of(pid),
+  }.show()
 
-  folder = "/proc/{pid}/task/{pid}"
-  Fs.write_file("{folder}/stat", stat.line())
-  Fs.write_file("{folder}/status", confined_lines.join("\n"))
-  Fs.write_file("{folder}/maps", "1000-2000 r-xp 0 0:0 0\n")
-  Fs.write_file("{folder}/exe", @files[task.file])
-  Fs.write_file("{folder}/inode", "{task.file}")
-  Fs.write_file("{folder}/cmdline", "{task.exec_path}\0")
-  Fs.write_file("{folder}/fd/0", "")
-  @show_children(pid)
   @show_children(task.parent)
 }
 
@@ -116,7 +88,7 @@ fn Kernel.exec(edit self, pid: Pid, file: Int, path: Str) {
 
 fn Kernel.exit(edit self, pid: Pid) {
   task = @tasks.swap_remove(pid) else panic("it's alive")
-  Fs.write_file("/proc/{pid}/task/{pid}/stat", StatFields { id: pid, flags: 4 }.line())
+  show_exit(pid, pid)
   for child in @children_of(pid) {
     @tasks[child].parent = auditor_pid
     @show(child)

@@ -1,12 +1,13 @@
-fn stat_line(name: Str, flags: Int, code: Str = "4096 8192", environment_end: u64 = 9) -> Text {
-  "7 ({name}) S 1 7 7 0 -1 {flags} 90 0 0 0 0 0 0 0 20 0 1 0 1234 3133440 400 99 {code} "
-    + "{"0 ".repeat(23)}{environment_end} 0\n"
-}
+import ./fake_proc { FakeThread }
+
+const thread = FakeThread { pid: 7, id: 7, born: 12340ms }
+
+fn stat_of(shown: FakeThread) -> Stat? { parse_stat(shown.stat_line()) }
 
 test "a name can't change the other fields of stat" {
   name = each("cat", "", "a) Z 1 (b", ") 4 4 4 4 4 4 4", "a\nb")
   layout = Layout { code_start: 4096, stack_start: 0, environment_end: 9 }
-  expect parse_stat(stat_line(name, 4194560)) == Stat {
+  expect stat_of(FakeThread { ..thread, name, flags: 4194560 }) == Stat {
     name,
     parent: 1,
     born: 12340ms,
@@ -17,19 +18,22 @@ test "a name can't change the other fields of stat" {
     has_left: false,
   }
 
-  expect parse_stat(stat_line(name, 4194624))?.has_yet_to_exec == true
-  expect parse_stat(stat_line(name, 4194564))?.has_left == true
+  expect stat_of(FakeThread { ..thread, name, flags: 4194624 })?.has_yet_to_exec == true
+  expect stat_of(FakeThread { ..thread, name, flags: 4194564 })?.has_left == true
 }
 
-expect parse_stat(stat_line("in-exec", 0, "0 0", environment_end: 0))?.has_left == true
-expect parse_stat(stat_line("undumpable", 0, "1 1"))?.has_left == false
-expect parse_stat(stat_line("undumpable", 0, "1 1", environment_end: 0))?.layout is none
+expect stat_of(FakeThread { ..thread, code: (0, 0), environment_end: 0 })?.has_left == true
+
+// A reader that may not see a process's addresses gets 1 for its code.
+expect stat_of(FakeThread { ..thread, code: (1, 1) })?.has_left == false
+expect stat_of(FakeThread { ..thread, code: (1, 1), environment_end: 0 })?.layout is none
+
 expect parse_stat(each("", "7 (cat", "7 (cat) S 1 7")) is none
 expect parse_pids("12 7 ") == [12, 7]
 expect parse_pids(each("0", "1 x")) is none
 
 test "a loaded program hasn't left, wherever its file puts its code" (start: u64, end: u64) {
-  expect parse_stat(stat_line("odd", 0, "{each(0, start)} {each(0, end)}"))?.has_left == false
+  expect stat_of(FakeThread { ..thread, code: (each(0, start), each(0, end)) })?.has_left == false
 }
 
 test "reads a stat that a kernel wrote" {

@@ -2,128 +2,43 @@ import io
 import system { FakeDisk }
 import unix { FakeProcess, Process }
 import ./audit { Audit }
-import ./examples { StatFields, confined_lines }
+import ./examples { confined_lines }
+import ./fake_proc { Change, FakeLinks, FakeThread, Trigger, auditor_pid, exiting_flag, path_of }
 import ./history { Verdict }
-import ./links { FileId, LinkError, Links }
+import ./links { Links }
 import ./policy { Policy, Role, Rules, unrestricted }
 import ./report
 import ./sample { Origin, ProcessId, Thread }
 import ./status { Status }
 import ./timelines { child_of }
 
-data FakeLinks {
-  targets: Map<Int, Text> = Map(),  // Otherwise, 2 leads to /log.N and the rest to /file-THREAD.
-  failure: LinkError? = none,
-  denied: Int? = none,       // This descriptor can't be read.
-  closed: Int? = none,       // This descriptor is closed just after it's listed.
-  exiting: Int? = none,      // This thread exits while its descriptors are being read.
-  meanwhile: Event? = none,  // Happens whenever a program is read, which is partway through a look.
-  reads: Int = 0,
-  tables: Map<Int, Int> = Map(),  // A thread here has the descriptors of another.
-  running: Text = "/bin/service",
-  shown: Set<Int> = Set(),    // The descriptors that have been read.
-  rotations: List<Int> = [],  // Standard error is renamed after this many descriptors are read.
-  descriptor_reads: Int = 0,
-  changes: List<(Int, Change)> = [],  // Each happens once this many links have been read.
-}
-
-type Event = rename | stall | replace_thread | deny
-
-// A thread is given by its process's ID and its own. The heir gets its children.
-type Change = exit((Int, Int), heir: (Int, Int)) | reap | rename | exec | deny(Int) | close(Int)
-
-fn FakeLinks.table_of(self, thread: Int) -> Int { @tables.get(thread) else thread }
-
-fn FakeLinks.make_changes(edit self) {
-  for (after, change) in copy @changes {
-    if after == @reads + @descriptor_reads { @make(change) }
-  }
-}
-
-fn FakeLinks.make(edit self, change: Change) {
-  match change {
-    :exit((pid, id), (heir_pid, heir_id)) => {
-      write_stat(pid, id, "helper", is_zombie: true)
-      from = "/proc/{pid}/task/{id}/children"
-      to = "/proc/{heir_pid}/task/{heir_id}/children"
-      Fs.write_file(to, contents(to) + contents(from))
-      Fs.write_file(from, "")
-    }
-    :reap => {
-      write_stat(10, 10, "helper", is_zombie: true)
-      Fs.list.answer_next(:failed(:missing))
-    }
-    :rename => write_stat(10, 10, "trusted")
-    :exec => @running = "/bin/other"
-    :deny(number) => @denied = number
-    :close(number) => @closed = number
-  }
-}
-
-fn contents(path: Str) -> Text { (Fs.files.get(path) else panic("it was added")).utf8_lossy() }
-
-FakeLinks is Links {
-  fn program(edit self, pid: Int, thread: Int) -> List<u8> fails LinkError {
-    @make_changes()
-    @reads += 1
-    match @meanwhile {
-      some(:rename) => write_stat(pid, thread, "helper-{@reads}")
-      some(:stall) => Process.time_asleep += 1s
-      some(:replace_thread) => {
-        write_stat(pid, thread, "helper", is_zombie: true)
-        add_thread(pid, 100 + @reads)
-      }
-      some(:deny) => fail LinkError.unreadable
-      none => {}
-    }
-
-    copy @running.bytes
-  }
-
-  fn program_file(self, _pid: Int, _thread: Int) -> FileId fails LinkError {
-    FileId { device: 1, inode: if @running == "/bin/service" { 1 } else { 2 } }
-  }
-
-  fn share_descriptors(self, thread: Int, other: Int) -> Bool {
-    @table_of(thread) == @table_of(other)
-  }
-
-  fn descriptor(edit self, pid: Int, thread: Int, number: Int) -> List<u8> fails LinkError {
-    @make_changes()
-    @descriptor_reads += 1
-    if number == 2 and not @targets.has(2) {
-      return concat(["/log.{@rotations.count(after => after < @descriptor_reads)}"])
-    }
-
-    if @failure is some(failure) { fail failure }
-    if @closed == number { fail LinkError.missing }
-    if @denied == number { fail LinkError.unreadable }
-    if @exiting == thread {
-      write_stat(pid, thread, "helper", is_zombie: true)
-      fail LinkError.unreadable
-    }
-
-    @shown.add(number)
-    copy (@targets.get(number) else "/file-{@table_of(thread)}").bytes
-  }
-}
-
 with Process = FakeProcess.new(),
   Fs, Disk, FileInfo, FileControl = FakeDisk.new(),
   Links = FakeLinks {}
 
-fn write_stat(pid: Int, id: Int, name: Str, is_zombie: Bool = false, ticks: Int = 0) {
-  flags = if is_zombie { 4 } else { 0 }
-  Fs.write_file("/proc/{pid}/task/{id}/stat", StatFields { id, name, flags, ticks }.line())
+// It has writable code, and a file of its own as descriptor 3.
+fn add_thread(pid: Pid, id: Pid, children: [Pid] = [], is_zombie: Bool = false) {
+  FakeThread {
+    pid,
+    id,
+    flags: if is_zombie { exiting_flag } else { 0 },
+    maps: if is_zombie { "" } else { "1000-2000 rwxp 0 0:0 0 [heap]\n" },
+    open_files: ["/file-{id}"],
+    children,
+  }.show()
 }
 
-fn add_thread(pid: Pid, id: Pid, children: Str = "", is_zombie: Bool = false) {
-  folder = "/proc/{pid}/task/{id}"
-  Fs.write_file("{folder}/fd/3", "")
-  write_stat(pid, id, "helper", is_zombie)
-  Fs.write_file("{folder}/status", confined_lines.join("\n"))
-  Fs.write_file("{folder}/maps", if is_zombie { "" } else { "1000-2000 rwxp 0 0:0 0 [heap]\n" })
-  Fs.write_file("{folder}/children", children)
+const auditor: (Pid, Pid) = (auditor_pid, auditor_pid)
+
+fn add_auditor(children: [Pid] = []) { add_thread(auditor_pid, auditor_pid, children) }
+
+// One of the descriptors of process 10's main thread.
+fn descriptor(number: Int) -> Text { path_of(10, 10, "fd/{number}") }
+
+// The thread exits as its descriptors are being read, and they can no longer be.
+fn exit_partway(pid: Pid, id: Pid) {
+  link = path_of(pid, id, "fd/3")
+  Links.disturbances = [(:reading(link), :exit((pid, id), none)), (:reading(link), :deny(link))]
 }
 
 const launch = Launch("/bin/helper", [])
@@ -159,8 +74,8 @@ fn outcome_under(rules: Rules) -> (Verdict, List<Text>) {
 
 test "finds the children of every thread, and samples each process once" {
   add_thread(10, 10)
-  add_thread(10, 11, "20 ")
-  add_thread(20, 20, "30 99 ")
+  add_thread(10, 11, [20])
+  add_thread(20, 20, [30, 99])
   add_thread(30, 30)
   found = sweep_from([30, 10])
   expect found.samples.map(sample => sample.id.pid).sorted() == [10, 20, 30]
@@ -168,7 +83,7 @@ test "finds the children of every thread, and samples each process once" {
 }
 
 test "finds the children of a thread that's exiting, whether or not its process lives on" {
-  add_thread(10, 10, "20 ", is_zombie: true)
+  add_thread(10, 10, [20], is_zombie: true)
   add_thread(20, 20)
   expect sweep_from([10]).samples.map(sample => sample.id.pid) == [20]
   add_thread(10, 11)
@@ -176,24 +91,24 @@ test "finds the children of a thread that's exiting, whether or not its process 
 }
 
 test "finds a child that the auditor adopts during the sweep" {
-  add_thread(4242, 4242, "10 ")
-  add_thread(10, 10, "20 ")
+  add_auditor([10])
+  add_thread(10, 10, [20])
   add_thread(20, 20)
-  Links.changes = [(0, :exit((10, 10), (4242, 4242)))]
+  Links.disturbances = [(:after_reads(0), :exit((10, 10), auditor))]
   expect sweep_from([10]).samples.map(sample => sample.id.pid) == [20]
 }
 
 test "a process that lives through a sweep is sampled, whenever it moves and whoever gets it" {
-  add_thread(4242, 4242, "10 ")
-  add_thread(10, 10, "20 ")
+  add_auditor([10])
+  add_thread(10, 10, [20])
   add_thread(20, 20)
-  add_thread(20, 21, "30 ")
+  add_thread(20, 21, [30])
   add_thread(20, 22)
-  add_thread(30, 30, "40 ")
-  add_thread(40, 40, "50 ")
+  add_thread(30, 30, [40])
+  add_thread(40, 40, [50])
   add_thread(50, 50)
-  heir = each((4242, 4242), (10, 10), (20, 20), (20, 22))
-  Links.changes = [(each(0..25), :exit(each((20, 21), (30, 30)), heir))]
+  heir = each(auditor, (10, 10), (20, 20), (20, 22))
+  Links.disturbances = [(:after_reads(each(0..25)), :exit(each((20, 21), (30, 30)), heir))]
   found = sweep_from([10]).samples.map(sample => sample.id.pid)
   expect found.filter(pid => pid != 30).sorted() == [10, 20, 40, 50]
 }
@@ -201,7 +116,7 @@ test "a process that lives through a sweep is sampled, whenever it moves and who
 test "reads each thread's own files, apart from those that the auditor supplied" {
   add_thread(10, 10)
   add_thread(10, 11)
-  Links.targets[2] = "/file-10"
+  Links.standard_error = "/file-10"
   expect threads_of(10).map(thread => thread.open_files) == [[], ["/file-11"]]
 }
 
@@ -223,9 +138,9 @@ test "a live thread that can't be read stays in the sample" {
 
 test "a descriptor that was closed is left out, but one that's unreadable raises a doubt" {
   add_thread(10, 10)
-  Links.failure = :missing
+  Fs.write_file(descriptor(3), "")
   expect threads_of(10)[0].open_files == [] and not threads_of(10)[0].has_unread_files
-  Links.failure = :unreadable
+  Fs.denied = [descriptor(3)]
   expect threads_of(10)[0].has_unread_files
 }
 
@@ -271,8 +186,8 @@ test "each other thing that can't be read turns a pass into a doubt" {
 test "nothing that's missing hides a violation that something else shows" {
   add_thread(10, 10)
   folder = "/proc/10/task/10"
-  for number in [4, 5] { Fs.write_file("{folder}/fd/{number}", "") }
-  Links.targets[4] = "/secret"
+  Fs.write_file(descriptor(4), "/secret")
+  Fs.write_file(descriptor(5), "/file-10")
   (bad_line, problem) = each(
     ("NoNewPrivs:\t0", "no_new_privs isn't set"),
     ("Seccomp:\t0", "has too few seccomp filters"),
@@ -284,7 +199,7 @@ test "nothing that's missing hides a violation that something else shows" {
   var others = confined_lines.filter(line => line.cut(':').0 != bad_line.cut(':').0)
   match each("line", "descriptor", "children") {
     "line" => _ = others.remove(each(0..others.size))
-    "descriptor" => Links.denied = each(3, 5)
+    "descriptor" => Fs.denied = [descriptor(each(3, 5))]
     else => Fs.denied = ["{folder}/children"]
   }
 
@@ -296,7 +211,7 @@ test "nothing that's missing hides a violation that something else shows" {
 
 test "a program that can't be read is a doubt, even for a role that goes by name" {
   add_thread(10, 10)
-  Links.meanwhile = :deny
+  Fs.denied = [path_of(10, 10, "exe")]
   expect outcome_under(unrestricted) == (:inconclusive, ["its program couldn't be read"])
 }
 
@@ -308,7 +223,7 @@ test "a thread isn't taken to have exited when there's no telling" {
 }
 
 test "a child that can't be inspected keeps its parent's service from passing" {
-  add_thread(10, 10, "20 ")
+  add_thread(10, 10, [20])
   add_thread(20, 20)
   Process.live_pids = [10, 20]
   expect outcome_under(tight) == (:passed, [])
@@ -317,42 +232,48 @@ test "a child that can't be inspected keeps its parent's service from passing" {
 }
 
 test "a process that renames itself during every look is still sampled, and so is its child" {
-  add_thread(10, 10, "20 ")
+  add_thread(10, 10, [20])
   add_thread(20, 20)
-  Links.meanwhile = :rename
+  Links.disturbances = [
+    (:reading("10/exe"), :rename(10, "helper")),
+    (:reading("20/exe"), :rename(20, "helper")),
+  ]
   expect sweep_from([10]).samples.map(sample => sample.id.pid) == [10, 20]
 }
 
 test "a sample that overlaps a rename is taken again" {
   add_thread(10, 10)
-  Links.meanwhile = :rename
+  Links.disturbances = [(:reading("exe"), :rename(10, "helper"))]
   name = sweep_from([10]).samples[0].name
-  expect name == "helper-{Links.reads - 2}" and Links.reads > 2
+
+  // A look reads five links, so this is the name from the last read of the look before.
+  expect name == "helper-{Links.reads - 6}" and Links.reads > 5
 }
 
 test "a process whose threads are replaced faster than they're read is a doubt, and not gone" {
   add_thread(10, 10)
-  Links.meanwhile = :replace_thread
+  Links.disturbances = [(:reading("exe"), :replace_thread)]
   expect outcome_under(unrestricted)
     == (:inconclusive, ["its mappings couldn't be read", "its program couldn't be read"])
 }
 
 test "a sample's time is when it began, and a sweep's is when it ended" {
   add_thread(10, 10)
-  Links.meanwhile = :stall
+  Links.disturbances = [(:reading("exe"), :stall)]
   found = sweep_from([10])
   expect proc.now() - 1s < found.ended <= proc.now()
   expect found.samples[0].taken <= found.ended - 1s
 }
 
 test "only /dev/null and the auditor's own standard error are left out of the open files" {
-  add_thread(Process.own_pid, Process.own_pid)
+  add_auditor()
   add_thread(10, 10)
   (standard_error, similar, name) = each(
     ("pipe:[7]", "pipe:[70]", "pipe"),
     ("socket:[7]", "socket:[8]", "socket"),
     ("/dev/pts/1", "/dev/pts/10", "/dev/pts/10"),
   )
+  Links.standard_error = standard_error
   for number, target in [
     "/dev/null",
     standard_error,
@@ -362,8 +283,7 @@ test "only /dev/null and the auditor's own standard error are left out of the op
     "anon_inode:[io_uring]",
     "/key (deleted)",
   ] {
-    io.save("/proc/10/task/10/fd/{number}", "")
-    Links.targets[number] = target
+    Fs.write_file(descriptor(number), target)
   }
 
   inherited = proc.read_own_status().filters else panic("the auditor's status was written above")
@@ -374,15 +294,15 @@ test "only /dev/null and the auditor's own standard error are left out of the op
 }
 
 test "the auditor doesn't guess how many filters it runs under" {
-  add_thread(Process.own_pid, Process.own_pid)
-  io.save("/proc/{Process.own_pid}/task/{Process.own_pid}/status", "Seccomp:\t2\n")
+  add_auditor()
+  Fs.write_file(path_of(auditor_pid, auditor_pid, "status"), "Seccomp:\t2\n")
   expect proc.read_own_status().filters is none
 }
 
 test "a descriptor that was closed doesn't hide those after it" {
   add_thread(10, 10)
-  io.save("/proc/10/task/10/fd/4", "")
-  Links.closed = 3
+  Fs.write_file(descriptor(3), "")
+  Fs.write_file(descriptor(4), "/file-10")
   expect threads_of(10)[0].open_files == ["/file-10"]
 }
 
@@ -390,14 +310,17 @@ test "a thread that exits partway through a look is still judged by its status" 
   add_thread(10, 10)
   add_thread(10, 11)
   io.save("/proc/10/task/11/status", confined_lines.join("\n").replace("Privs:\t1", "Privs:\t0"))
-  Links.exiting = 11
+  exit_partway(10, 11)
   expect outcome_under(tight) == (:failed, ["no_new_privs isn't set"])
 }
 
 test "standard error is left out whenever it's renamed, and nothing else is" {
   add_thread(10, 10)
-  io.save("/proc/10/task/10/fd/2", "")
-  Links.rotations = [each(0..12), each(0..12)]
+  Fs.write_file(descriptor(2), "")
+  Links.disturbances = [
+    (:after_reads(each(0..18)), :rotate_log),
+    (:after_reads(each(0..18)), :rotate_log),
+  ]
   for _ in 0..3 {
     thread = threads_of(10)[0]
     expect thread.open_files == ["/file-10"] and not thread.has_unread_files
@@ -405,38 +328,46 @@ test "standard error is left out whenever it's renamed, and nothing else is" {
 }
 
 test "a violation counts even if its process exits before the look is over" {
-  add_thread(10, 10, "20 ")
+  add_thread(10, 10, [20])
   add_thread(20, 20)
   io.save("/proc/20/task/20/status", confined_lines.join("\n").replace("Privs:\t1", "Privs:\t0"))
-  Links.exiting = 20
+  exit_partway(20, 20)
   (verdict, problems) = outcome_under(tight)
   expect verdict == :failed and problems.has("no_new_privs isn't set")
 }
 
 test "a mapping counts even if its process exits before the look is over" {
   add_thread(10, 10)
-  Links.exiting = 10
+  exit_partway(10, 10)
   expect outcome_under(Rules { ..tight, allow_writable_code: false })
     == (:failed, [`has a writable and executable mapping of "[heap]"`])
 }
 
 test "a process fails exactly if its forbidden file was read, whatever cuts across the look" {
-  add_thread(4242, 4242, "10 ")
+  add_auditor([10])
   add_thread(10, 10)
   roles: Map<Text, Role> = Map.of_pairs([
     ("helper", Role { name: "helper", running: tight }),
-    ("trusted", Role { name: "trusted", running: unrestricted }),
+    ("trusted", Role { name: "trusted*", running: unrestricted }),
   ])
   var audit = Audit.new(Policy { grace: 0s, roles }, proc.now() - 10ms)
   sweep_into(edit audit)
 
-  io.save("/proc/10/task/10/fd/4", "")
-  Links.targets[4] = "/secret"
-  start = Links.reads + Links.descriptor_reads
-  change = each(Change.exit((10, 10), (4242, 4242)), :reap, :rename, :exec, :deny(3))
-  Links.changes = [(start + each(0..7), change), (start + each(0..9), :close(4))]
+  Fs.write_file(descriptor(4), "/secret")
+  start = Links.reads
+  change = each(
+    Change.exit((10, 10), auditor),
+    :reap(10),
+    :rename(10, "trusted"),
+    :exec(10, "/bin/other"),
+    :deny(descriptor(3)),
+  )
+  Links.disturbances = [
+    (:after_reads(start + each(0..7)), change),
+    (:after_reads(start + each(0..9)), :close(descriptor(4))),
+  ]
   sweep_into(edit audit)
-  expect (audit.verdict() == :failed) == Links.shown.has(4)
+  expect (audit.verdict() == :failed) == Links.shown.has("/secret")
 }
 
 type TableNumber = Int where 1 <= it <= 3
@@ -447,7 +378,7 @@ test "each thread has its own table's files, and a run of threads that share one
 ) {
   tables = [first] + others
   for at, number in tables {
-    add_thread(100_000, 100_000 + at)
+    FakeThread { pid: 100_000, id: 100_000 + at, open_files: ["/file-{number}"] }.show()
     Links.tables[100_000 + at] = number
   }
 
@@ -460,14 +391,14 @@ test "each thread has its own table's files, and a run of threads that share one
 
 test "a thread that exits partway doesn't hide the files of one that shares its table" {
   add_thread(10, 10)
-  add_thread(10, 11)
+  FakeThread { pid: 10, id: 11, open_files: ["/file-10"] }.show()
   Links.tables[11] = 10
-  Links.exiting = 10
+  exit_partway(10, 10)
   expect threads_of(10)[1].open_files == ["/file-10"]
 }
 
 test "a violation is blamed on the program that had it, even if it execs before the look is over" {
-  add_thread(4242, 4242, "10 ")
+  add_auditor([10])
   add_thread(10, 10)
   roles: Map<Text, Role> = Map.of_pairs([
     ("service", Role { program: "/bin/service", running: tight }),
@@ -477,17 +408,19 @@ test "a violation is blamed on the program that had it, even if it execs before 
   sweep_into(edit audit)
 
   // A look reads the program, standard error, the two descriptors, standard error and the program.
-  io.save("/proc/10/task/10/fd/4", "")
-  Links.targets[4] = "/secret"
-  after_secret = Links.reads + Links.descriptor_reads + each(4, 5)
-  Links.changes = [(after_secret, :exec), (after_secret, :close(4))]
+  Fs.write_file(descriptor(4), "/secret")
+  after_secret = Trigger.after_reads(Links.reads + each(4, 5))
+  Links.disturbances = [
+    (after_secret, :exec(10, "/bin/other")),
+    (after_secret, :close(descriptor(4))),
+  ]
   exits_too = each(false, true)
   if exits_too {
-    Links.changes.push((after_secret, :exit((10, 10), (4242, 4242))))
+    Links.disturbances.push((after_secret, :exit((10, 10), auditor)))
   }
 
   sweep_into(edit audit)
-  expect Links.shown.has(4) and Links.running == "/bin/other"
+  expect Links.shown.has("/secret") and Links.shown.has("/bin/other")
 
   written = report.of(audit, Status {}, Moment.epoch(), "")
   process = written.processes[0]
@@ -502,33 +435,38 @@ fn origins(found: Sweep) -> List<(Pid, Origin)> {
 
 test "a child's parent is the process whose thread has it, and only one process was launched" {
   add_thread(10, 10)
-  write_stat(10, 10, "helper", ticks: 3)
-  add_thread(10, 11, "20 ", is_zombie: each(false, true))
-  add_thread(20, 20, "30 ")
+  FakeThread { pid: 10, id: 10, born: 30ms }.show_stat()
+  add_thread(10, 11, [20], is_zombie: each(false, true))
+  add_thread(20, 20, [30])
   add_thread(30, 30)
   add_thread(40, 40)
-  add_thread(4242, 4242, "10 40 ")
+  add_auditor([10, 40])
   (first, origin) = each<(Pid?, Origin)>((10, :launched), (none, :orphaned))
   expect origins(sweep_from([each(10, 40)], first))
     == [(10, origin), (20, child_of(10, 30ms)), (30, child_of(20)), (40, :orphaned)]
 }
 
 test "a child that moves before it's listed is put down to whoever adopted it" {
-  add_thread(4242, 4242, "10 ")
-  add_thread(10, 10, "20 ")
-  add_thread(20, 20, "30 ")
+  add_auditor([10])
+  add_thread(10, 10, [20])
+  add_thread(20, 20, [30])
   add_thread(30, 30)
-  (heir, origin) = each((4242, Origin.orphaned), (10, child_of(10)))
-  Links.changes = [(1, :exit((20, 20), (heir, heir)))]
+  (heir, origin) = each((auditor_pid, Origin.orphaned), (10, child_of(10)))
+  Links.disturbances = [(:after_reads(1), :exit((20, 20), (heir, heir)))]
   expect origins(sweep_from([10])) == [(10, :launched), (30, origin)]
 }
 
 test "the first process has its launch name, unless its command line shows an exec" {
-  add_thread(10, 10, "20 ")
   add_thread(20, 20)
   (line, expected) = each<(Text, Text?)>(("/bin/helper\0", "helper"), ("./other\0", none))
-  Fs.write_file("/proc/10/task/10/stat", StatFields { id: 10, command_line_size: line.size }.line())
-  Fs.write_file("/proc/10/task/10/cmdline", line)
+  FakeThread {
+    pid: 10,
+    id: 10,
+    command_line: line,
+    open_files: ["/file-10"],
+    children: [20],
+  }.show()
+
   expect sweep_from([10]).samples.map(sample => sample.launch_name) == [expected, none]
   Fs.denied = ["/proc/10/task/10/cmdline"]
   expect sweep_from([10]).samples[0].launch_name == "helper"
@@ -542,7 +480,7 @@ test "a process outlasts a sweep if any of its threads does, even partway throug
   expect proc.is_still_running(process)
     and not proc.is_still_running(ProcessId { pid: 10, born: 10ms })
 
-  Fs.write_file("/proc/20/task/20/stat", "20 (in-exec) R 1{" 0".repeat(50)}")
+  FakeThread { pid: 20, id: 20, code: (0, 0), environment_end: 0 }.show_stat()
   expect proc.has_left(20, 20) and proc.is_still_running(ProcessId { pid: 20, born: 0s })
   expect not proc.is_still_running(ProcessId { pid: 30, born: 0s })
 }

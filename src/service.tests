@@ -2,21 +2,21 @@ import exec { FakeExec, Orphan, Script, Scripts }
 import sim
 import system { FakeDisk, FakeLog }
 import unix { FakeProcess, Process, SignalKind, first_child_pid }
-import ./examples { StatFields }
+import ./fake_proc { FakeThread, auditor_pid, show_children }
 
 with Exec, Scripts = FakeExec.new(),
   Log = FakeLog.new(),
   Process, ProcessControl = FakeProcess.new(),
   Fs, Disk, FileInfo, FileControl = FakeDisk.new()
 
-const own_threads = "/proc/4242/task"
+const own_threads: Text = "/proc/{auditor_pid}/task"
 
-fn set_children(pids: Str) { Fs.write_file("{own_threads}/4242/children", pids) }
+fn set_children(pids: [Pid]) { show_children(auditor_pid, auditor_pid, pids) }
 
 // The first process has exited, and left process 77 behind. The auditor already had process 5.
 fn launch_daemon() -> Service {
   Exec.register("daemon", Script {})
-  set_children("5 77 ")
+  set_children([5, 77])
   Process.live_pids = [5, 77, 78]
   command = exec.any_program("daemon", [])
   :started(child) = exec.start(command, exec.Start {}) else fail error.other("it didn't start")
@@ -30,7 +30,7 @@ fn signals_sent() -> List<(Int, SignalKind)> {
 test "the service has ended once only bystanders are left" {
   var running = launch_daemon()
   expect running.roots() == [77]
-  set_children("5 ")
+  set_children([5])
   expect running.roots() is none
 }
 
@@ -55,7 +55,7 @@ test "a stall while the orphans are being listed doesn't end the audit" {
 
 test "orphans that can't be listed are an error, and never the end of the service" {
   var running = launch_daemon()
-  Fs.denied = [own_threads + each("", "/4242/children")]
+  Fs.denied = [own_threads + each("", "/{auditor_pid}/children")]
   expect running.roots() fails e and "{e}" == "can't list its own children in /proc"
 }
 
@@ -64,10 +64,10 @@ test "each orphan is asked once, and so is one that it leaves" {
   _ = tasks.all(
     () => running.stop_each(),
     () => {
-      for children in ["5 78 ", "5 "] {
-        _ = tasks.sleep(900ms)
-        set_children(children)
-      }
+      _ = tasks.sleep(900ms)
+      set_children([5, 78])
+      _ = tasks.sleep(900ms)
+      set_children([5])
     },
   )
   expect signals_sent() == [(77, :term), (77, :cont), (78, :term), (78, :cont)]
@@ -82,7 +82,7 @@ test "a stall during the shutdown leaves no orphan running" {
       _ = tasks.sleep(50ms)
       Process.time_asleep += 1h
       _ = tasks.sleep(20ms)
-      set_children("5 ")
+      set_children([5])
     },
   )
   expect signals_sent() == [(77, :term), (77, :cont), (77, :kill)]
@@ -108,12 +108,12 @@ test "the first process's group is asked, and has its time, even if /proc can't 
 
 test "a process that reuses the ID of a listed child or its parent isn't signaled" {
   running = launch_daemon()
-  show_in_proc([
-    Member { pid: 77, parent: 4242, reaction: :ignores },
+  show_members([
+    Member { pid: 77, parent: auditor_pid, reaction: :ignores },
     Member { pid: 78, parent: 77, reaction: :ignores },
   ])
   if each(true, false) {
-    Fs.write_file("/proc/78/task/78/stat", StatFields { id: 78, parent: 5 }.line())
+    FakeThread { pid: 78, id: 78, parent: 5 }.show_stat()
   } else {
     expect descendants_of(ProcessId { pid: 77, born: 10ms }) == []
     Process.start_times[78] = 1
@@ -125,8 +125,8 @@ test "a process that reuses the ID of a listed child or its parent isn't signale
 
 test "a process that its SIGTERM didn't reach isn't killed" {
   running = launch_daemon()
-  show_in_proc([
-    Member { pid: 77, parent: 4242, reaction: :ignores },
+  show_members([
+    Member { pid: 77, parent: auditor_pid, reaction: :ignores },
     Member { pid: 78, parent: 77, reaction: :ignores },
   ])
   ProcessControl.signal_exact.answer_next(:failed(:other))
@@ -136,7 +136,7 @@ test "a process that its SIGTERM didn't reach isn't killed" {
 
 test "init is never signaled" {
   running = launch_daemon()
-  set_children("1 ")
+  set_children([1])
   running.stop()
   expect signals_sent() == [] and Log.lines.size == 1
 }
@@ -156,19 +156,17 @@ data Member {
   exited: Duration? = none,
 }
 
-fn show_in_proc(members: [Member]) {
+fn show_members(members: [Member]) {
   alive = members.filter(member => member.exited is none)
-  children_of = Map.of(
-    [4242] + alive.map(member => member.pid),
-    pid => (pid, alive.filter(member => member.parent == pid).map(member => "{member.pid} ")),
-  )
   Process.live_pids = [5] + alive.map(member => Int(member.pid))
-  set_children("5 " + children_of[4242].join(""))
+  set_children([5] + children_among(alive, auditor_pid))
   for Member { pid, parent, born, .. } in alive {
-    folder = "/proc/{pid}/task/{pid}"
-    Fs.write_file("{folder}/stat", StatFields { id: pid, parent, ticks: born / 10ms }.line())
-    Fs.write_file("{folder}/children", children_of[pid].join(""))
+    FakeThread { pid, id: pid, parent, born, children: children_among(alive, pid) }.show()
   }
+}
+
+fn children_among(members: [Member], parent: Pid) -> List<Pid> {
+  members.filter(member => member.parent == parent).map(member => member.pid)
 }
 
 // Plays the kernel and the processes, and returns when the last one exited. Fails if one is asked
@@ -207,10 +205,10 @@ fn play(at_end: [Member], ended: Duration) -> Duration {
 
     gone = members.filter(member => member.exited is not none).map(member => member.pid)
     for edit member in members {
-      if gone.has(member.parent) { member.parent = 4242 }
+      if gone.has(member.parent) { member.parent = auditor_pid }
     }
 
-    if members != before { show_in_proc(members) }
+    if members != before { show_members(members) }
   }
 
   proc.now()
@@ -226,12 +224,12 @@ test "each process of any tree is asked at once, and has two seconds, and none i
   for at, Plan { parent, reaction } in plans {
     members.push(Member {
       pid: 70 + at,
-      parent: if parent > at { 4242 } else { 70 + at - parent },
+      parent: if parent > at { auditor_pid } else { 70 + at - parent },
       reaction,
     })
   }
 
-  show_in_proc(members)
+  show_members(members)
   _ = tasks.sleep(each(1s, 1001ms))
   ended = proc.now()
   (returned, last_exit) = tasks.all(
