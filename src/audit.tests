@@ -1,7 +1,7 @@
 import ./examples { confined, loose, sample_of, thread_with, two_roles }
 import ./policy { Role }
 import ./sample { Origin }
-import ./timelines { Span, decoder, findings, policy_of, report_on, supervisor }
+import ./timelines { Stint, decoder, findings, policy_of, report_on, supervisor }
 
 fn verdict_on(sweep: Sweep) -> Verdict {
   var audit = Audit.new(two_roles(), 2s)
@@ -73,21 +73,21 @@ fn Fields.added_to(self, role: Role) -> Role {
   Role { ..role, min_seen: @min_seen, max_running: @max_running, may_start }
 }
 
-fn is_running(look: Span) -> Bool { look.to >= look.id.born + 200ms }
+fn is_running(look: Stint) -> Bool { look.to >= look.id.born + 200ms }
 
 // The names that a process answers for at this look.
-fn names_at(looks: [Span], look: Span) -> List<Text> {
+fn names_at(looks: [Stint], look: Stint) -> List<Text> {
   looks
       .filter(other => other.id == look.id and other.to < look.to and is_running(other))
       .map(other => other.name)
     + [look.name]
 }
 
-fn has_role(looks: [Span], look: Span, title: Title) -> Bool {
+fn has_role(looks: [Stint], look: Stint, title: Title) -> Bool {
   names_at(looks, look).any(name => name == "odd" or title.name.starts_with(name))
 }
 
-fn model_findings(fields: [Fields; 2], looks: [Span], id: ProcessId) -> List<Text> {
+fn model_findings(fields: [Fields; 2], looks: [Stint], id: ProcessId) -> List<Text> {
   own = looks.filter(look => look.id == id)
   (some(first), some(last)) = (own.first(), own.last()) else return []
   var lines = List<Text>()
@@ -124,7 +124,7 @@ test "roles are counted, and parents checked, as a plain model has it" (
   fields: [Fields; 2],
   sweeps: [[Look?; 4]; 5],
 ) {
-  var looks = List<Span>()
+  var looks = List<Stint>()
   for at, time in sweep_times {
     for slot, id in cast {
       look = sweeps[at][slot] else continue
@@ -134,7 +134,7 @@ test "roles are counted, and parents checked, as a plain model has it" (
         :parent(parent) => :child_of(cast[parent])
       }
 
-      looks.push(Span { id, origin, name: look.name.name, from: time, to: time })
+      looks.push(Stint { id, origin, name: look.name.name, from: time, to: time })
     }
   }
 

@@ -4,7 +4,7 @@ import ./history { History }
 import ./policy { Policy, Role, Rules, unrestricted }
 import ./report { Report }
 import ./sample { Pid, ProcessId, Sample }
-import ./timelines { Span, child_of, findings, process, report_on, verdicts }
+import ./timelines { Stint, child_of, findings, process, report_on, verdicts }
 
 const supervisor = Role { program: "/srv/supervisor", running: unrestricted }
 const indexer = Role { program: "/srv/indexer", grace: 1500ms, running: Rules {} }
@@ -20,20 +20,20 @@ fn policy_with(changes: [(Text, Role)] = []) -> Policy {
   Policy { grace: 600ms, roles }
 }
 
-fn unconfined(pid: Pid, file: Str, to: Duration = 2s) -> Span {
-  Span { ..process(pid, file, to: to), program: "/srv/{file}", status: loose }
+fn unconfined(pid: Pid, file: Str, to: Duration = 2s) -> Stint {
+  Stint { ..process(pid, file, to: to), program: "/srv/{file}", status: loose }
 }
 
 // It's first seen between its fork and its exec.
-fn child(pid: Pid, file: Str, restricts_at: Duration) -> List<Span> {
+fn child(pid: Pid, file: Str, restricts_at: Duration) -> List<Stint> {
   [
     unconfined(pid, "supervisor", to: 0s),
-    Span { ..unconfined(pid, file, to: restricts_at - 20ms), from: 20ms },
-    Span { ..unconfined(pid, file), from: restricts_at, status: confined },
+    Stint { ..unconfined(pid, file, to: restricts_at - 20ms), from: 20ms },
+    Stint { ..unconfined(pid, file), from: restricts_at, status: confined },
   ]
 }
 
-fn supervising(children: [Span], policy: Policy = policy_with()) -> Report {
+fn supervising(children: [Stint], policy: Policy = policy_with()) -> Report {
   report_on(policy, [unconfined(10, "supervisor")] + children, 2s)
 }
 
@@ -51,8 +51,8 @@ test "each process has its role's period, or else the policy's" {
 }
 
 test "each process is held to its running rules from the end of its own period" {
-  threaded =
-    child(12, "indexer", 1s).map(span => Span { ..span, other_threads: [thread_with(loose, 13)] })
+  threaded = child(12, "indexer", 1s)
+    .map(stint => Stint { ..stint, other_threads: [thread_with(loose, 13)] })
   written = supervising(child(11, "decoder", 400ms) + threaded)
   expect written.verdict == :failed
     and findings(written) == [
@@ -97,8 +97,8 @@ test "a forbidden start is a violation once the parent and the child are past th
   )
   written = supervising(
     [
-      Span { ..unconfined(11, "indexer", parent_ends), status: confined },
-      Span { ..unconfined(12, "decoder", child_ends), status: confined, origin: child_of(11) },
+      Stint { ..unconfined(11, "indexer", parent_ends), status: confined },
+      Stint { ..unconfined(12, "decoder", child_ends), status: confined, origin: child_of(11) },
     ],
     policy_with([("indexer", Role { ..indexer, may_start: [] })]),
   )
@@ -119,9 +119,9 @@ fn forked(
   execs_at: Duration,
   restricts_at: Duration,
   from: Duration,
-) -> List<Span> {
-  decoding = Span { ..unconfined(11, "decoder"), id: ProcessId { pid: 11, born } }
-  waiting = Span {
+) -> List<Stint> {
+  decoding = Stint { ..unconfined(11, "decoder"), id: ProcessId { pid: 11, born } }
+  waiting = Stint {
     ..decoding,
     name: "supervisor",
     program: "/srv/supervisor",
@@ -129,9 +129,9 @@ fn forked(
   }
 
   [
-    Span { ..waiting, from, to: execs_at - 1us },
-    Span { ..decoding, from: max(from, execs_at), to: restricts_at - 1us },
-    Span { ..decoding, from: max(from, restricts_at), status: confined },
+    Stint { ..waiting, from, to: execs_at - 1us },
+    Stint { ..decoding, from: max(from, execs_at), to: restricts_at - 1us },
+    Stint { ..decoding, from: max(from, restricts_at), status: confined },
   ]
 }
 

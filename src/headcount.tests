@@ -1,6 +1,6 @@
 import ./examples { confined, loose, sample_of, thread_with }
 import ./policy { Policy, Role }
-import ./timelines { Span, decoder, findings, policy_of, process, report_on, supervisor, verdicts }
+import ./timelines { Stint, decoder, findings, policy_of, process, report_on, supervisor, verdicts }
 
 fn with_minimums() -> Policy {
   policy_of(Role { ..supervisor, min_seen: 1 }, Role { ..decoder, min_seen: 2 })
@@ -42,7 +42,7 @@ test "shortfalls follow the other doubts, in the policy's order" {
 
 test "a violation outranks a shortfall, and a process that fails still counts" {
   written =
-    report_on(with_minimums(), [process(10, "sup"), Span { ..process(11, "dec"), status: loose }])
+    report_on(with_minimums(), [process(10, "sup"), Stint { ..process(11, "dec"), status: loose }])
   expect written.verdict == :failed and written.doubts == ["role decoder: 1 seen, 2 needed"]
 }
 
@@ -54,23 +54,27 @@ fn with_limits(supervisors: Count?, decoders: Count? = none) -> Policy {
 }
 
 test "a process is over a limit from the end of its grace period, until an older one exits" {
-  spans = [process(10, "sup", to: 600ms), process(9, each("sup", "odd"), 100ms), process(11, "dec")]
-  written = report_on(with_limits(1), each(spans.reversed(), copy spans[..]))
+  stints = [
+    process(10, "sup", to: 600ms),
+    process(9, each("sup", "odd"), 100ms),
+    process(11, "dec"),
+  ]
+  written = report_on(with_limits(1), each(stints.reversed(), copy stints[..]))
   expect findings(written)
     == ["9 violation running 300-600: is over the limit of 1 for role supervisor"]
   expect written.verdict == :failed and verdicts(written) == [:passed, :passed, :failed]
   expect written.as_text().contains("for role supervisor\n    seen from 300 to 600 ms\n")
-  expect report_on(with_limits(each(some(2), none)), spans).verdict == :passed
+  expect report_on(with_limits(each(some(2), none)), stints).verdict == :passed
 }
 
 test "a process may take over from one that exits during its grace period" {
-  spans = [process(10, "sup", to: 280ms), process(11, "sup", 100ms)]
-  expect report_on(with_limits(1), spans).verdict == :passed
+  stints = [process(10, "sup", to: 280ms), process(11, "sup", 100ms)]
+  expect report_on(with_limits(1), stints).verdict == :passed
 }
 
 test "of two that were born together, the lower process ID is within the limit" {
-  spans = [process(12, "dec"), process(13, "dec"), process(11, "dec")]
-  expect verdicts(report_on(with_limits(0, 2), spans)) == [:passed, :failed, :passed]
+  stints = [process(12, "dec"), process(13, "dec"), process(11, "dec")]
+  expect verdicts(report_on(with_limits(0, 2), stints)) == [:passed, :failed, :passed]
 }
 
 test "an unknown process can be over every limit" {

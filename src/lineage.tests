@@ -2,7 +2,7 @@ import ./examples { loose }
 import ./policy { Role }
 import ./report { Report }
 import ./timelines {
-  Span, child_of, decoder, findings, policy_of, process, report_on, supervisor, verdicts,
+  Stint, child_of, decoder, findings, policy_of, process, report_on, supervisor, verdicts,
 }
 
 fn parents(written: Report) -> List<Int?> {
@@ -10,13 +10,16 @@ fn parents(written: Report) -> List<Int?> {
 }
 
 test "a parent is the one at the first sample, if it was ever sampled itself" {
-  orphan = Span { ..process(12, "dec", 300ms, 400ms), origin: child_of(11) }
+  orphan = Stint { ..process(12, "dec", 300ms, 400ms), origin: child_of(11) }
   written = report_on(policy_of(supervisor, decoder), [
     process(10, "sup"),
-    Span { ..process(11, "dec", to: 400ms), from: 320ms },
+    Stint { ..process(11, "dec", to: 400ms), from: 320ms },
     orphan,
-    Span { ..orphan.renamed("dec"), origin: each(child_of(10), :orphaned) },
-    Span { ..process(13, "dec", 600ms), origin: each(child_of(9), child_of(11, 500ms), :orphaned) },
+    Stint { ..orphan.renamed("dec"), origin: each(child_of(10), :orphaned) },
+    Stint {
+      ..process(13, "dec", 600ms),
+      origin: each(child_of(9), child_of(11, 500ms), :orphaned),
+    },
   ])
   expect written.processes.map(seen => seen.pid) == [10, 12, 11, 13]
   expect parents(written) == [none, 11, 10, none] and written.verdict == :passed
@@ -31,7 +34,7 @@ fn supervised(max_supervisors: Count? = 1, decoder_may_start: List<Text>? = []) 
   )
 }
 
-fn beside_two_decoders(others: [Span], policy: Policy = supervised()) -> Report {
+fn beside_two_decoders(others: [Stint], policy: Policy = supervised()) -> Report {
   report_on(
     policy,
     [process(10, "sup"), process(11, "dec", to: 400ms), process(12, "dec")] + others,
@@ -64,7 +67,7 @@ test "it's a doubt if the child or its parent was last seen in its grace period"
   expect findings(brief)
     == ["13 doubt startup 100-200: was started by process 10, which may not start it"]
 
-  child = Span { ..process(14, "dec", 200ms), origin: child_of(13, 100ms) }
+  child = Stint { ..process(14, "dec", 200ms), origin: child_of(13, 100ms) }
   orphaned = beside_two_decoders([process(13, "dec", 100ms, 280ms), child])
   expect orphaned.verdict == :inconclusive
   expect findings(orphaned)
@@ -72,8 +75,8 @@ test "it's a doubt if the child or its parent was last seen in its grace period"
 }
 
 test "a decoder's child can't become a supervisor, even once the decoder has exited" {
-  child = Span { ..process(13, "dec", 300ms, 400ms), origin: child_of(11) }
-  adopted = Span { ..child.renamed("sup"), origin: :orphaned }
+  child = Stint { ..process(13, "dec", 300ms, 400ms), origin: child_of(11) }
+  adopted = Stint { ..child.renamed("sup"), origin: :orphaned }
   written = beside_two_decoders([child, adopted], supervised(max_supervisors: none))
   expect written.verdict == :failed and parents(written) == [none, 10, 10, 11]
   expect findings(written)
@@ -81,7 +84,7 @@ test "a decoder's child can't become a supervisor, even once the decoder has exi
 }
 
 test "a parent that wasn't seen is a doubt, unless every role may start its child" {
-  orphan = Span {
+  orphan = Stint {
     ..process(13, "dec", 100ms),
     origin: each(child_of(9), child_of(10, 50ms), :orphaned),
   }
@@ -90,17 +93,17 @@ test "a parent that wasn't seen is a doubt, unless every role may start its chil
   expect written.verdict == :inconclusive
   expect findings(written) == ["13 doubt running 100-800: its parent wasn't seen"]
   expect beside_two_decoders([orphan], supervised(decoder_may_start: none)).verdict == :passed
-  expect beside_two_decoders([Span { ..orphan, status: loose }]).verdict == :failed
+  expect beside_two_decoders([Stint { ..orphan, status: loose }]).verdict == :failed
 }
 
 test "the first process to be sampled isn't exempt, unless it's the one that was launched" {
-  daemon = Span { ..process(11, "sup"), origin: each(child_of(10), :orphaned) }
+  daemon = Stint { ..process(11, "sup"), origin: each(child_of(10), :orphaned) }
   expect findings(report_on(supervised(), [daemon]))
     == ["11 doubt running 0-800: its parent wasn't seen"]
 }
 
 test "a role that a parent gains later counts against a child that has already exited" {
   parent = process(10, "sup", to: 600ms)
-  spans = [parent, parent.renamed(each("dec", "odd")), process(11, "dec", to: 300ms)]
-  expect verdicts(report_on(supervised(), spans)) == [:passed, :failed]
+  stints = [parent, parent.renamed(each("dec", "odd")), process(11, "dec", to: 300ms)]
+  expect verdicts(report_on(supervised(), stints)) == [:passed, :failed]
 }

@@ -8,7 +8,7 @@ import ./sample { Origin, Pid, ProcessId, Sample, Sweep, Thread }
 import ./status { Status }
 
 // A process has this name in the sweeps from `from` to `to`.
-pub data Span {
+pub data Stint {
   id: ProcessId,
   origin: Origin,
   name: Text,
@@ -28,29 +28,32 @@ pub fn policy_of(first: Role, second: Role) -> Policy {
 }
 
 // Process 10 is the first, and the others are its children.
-pub fn process(pid: Pid, name: Str, born: Duration = 0s, to: Duration = 800ms) -> Span {
+pub fn process(pid: Pid, name: Str, born: Duration = 0s, to: Duration = 800ms) -> Stint {
   origin: Origin = if pid == 10 { :launched } else { child_of(10) }
-  Span { id: ProcessId { pid, born }, origin, name, from: born, to }
+  Stint { id: ProcessId { pid, born }, origin, name, from: born, to }
 }
 
 pub fn child_of(pid: Pid, born: Duration = 0s) -> Origin { :child_of(ProcessId { pid, born }) }
 
 // The same process, from the next sweep to the end of the audit.
-pub fn Span.renamed(self, name: Str) -> Span { Span { ..self, name, from: @to + 20ms, to: 800ms } }
+pub fn Stint.renamed(self, name: Str) -> Stint {
+  Stint { ..self, name, from: @to + 20ms, to: 800ms }
+}
 
 // Sweeps every 20 ms.
-pub fn report_on(policy: Policy, spans: [Span], length: Duration = 800ms) -> Report {
+pub fn report_on(policy: Policy, stints: [Stint], length: Duration = 800ms) -> Report {
   var audit = Audit.new(policy, 0s)
   for step in 0..=length.ms() / 20 {
     now = step * 20ms
-    samples = spans.filter(span => span.from <= now <= span.to).map(span => span.sample_at(now))
+    samples =
+      stints.filter(stint => stint.from <= now <= stint.to).map(stint => stint.sample_at(now))
     audit.add_sweep(Sweep { samples, ended: now })
   }
 
   report.of(audit, Status {}, Moment.epoch(), "It ended.")
 }
 
-fn Span.sample_at(self, taken: Duration) -> Sample {
+fn Stint.sample_at(self, taken: Duration) -> Sample {
   Sample {
     ..sample_of([thread_with(@status, @id.pid)] + @other_threads, name: @name),
     id: @id,
