@@ -1,5 +1,5 @@
-// What one look at a process found. Times count from the machine's boot, as the kernel's do.
-// An optional field is none if it couldn't be read.
+// What the auditor finds out about a process. Times count from the machine's boot, as the kernel's
+// do. An optional field is none if it couldn't be read.
 import ./links { FileId }
 import ./status { Status }
 
