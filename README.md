@@ -141,6 +141,7 @@ The auditor finds a service's mistakes, and doesn't contain a hostile one.
 - A process gets the shortest period of any role if it would match none under the name that it takes, its file's name or its launch name. So a slow role that matches `"name": "indexer"` doesn't help a script or a link called indexer, or a process that only takes that name.
 - A very large service needs a longer `max_gap_ms`. A sweep takes roughly 120 µs for each process, 40 µs for each further thread and 3 µs for each descriptor, and a tenth more under a `max_running`. Where the kcmp system call is refused, as in some containers, the descriptors are read again for each thread.
 - Threads that share open files cost their product, which those figures don't predict. An audit of 1,000 threads with 5,000 files is inconclusive, with about 30% coverage, and has taken from 210 to 560 MB of memory.
+- A process that execs over and over without a pause can disturb every look at it in one sweep, which makes the audit inconclusive.
 - If a process's own filter kills it and it dumps core, its Seccomp field is reported as "missing or malformed", and the audit is inconclusive.
 
 **Some services have to be run differently.**
